@@ -1,0 +1,3 @@
+# nameclaim
+
+Lets devices on a shared channel claim unique names, without a server.
