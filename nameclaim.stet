@@ -1,11 +1,61 @@
 // Lets devices on a shared channel claim unique names, without a server.
+//
+// A Device does no input or output. Tell it what it overhears and what time it is, send the
+// broadcasts that it returns, and act on its events.
 
 pub module
 
 must only panic explicitly
 
+import random
+import ./bid as bids { Bid }
 import ./messages
+import ./output as outputs { report }
+import ./pacer { Pacer }
+import ./timing as timings
 
+pub type Change = outputs.Change
+pub type ClaimId = bids.ClaimId
 pub type DeviceId = messages.DeviceId
+pub type Event = outputs.Event
 pub type Kind = messages.Kind
 pub type Message = messages.Message
+pub type Output = outputs.Output
+pub type Timing = timings.Timing
+
+pub type Device { pub readonly id: DeviceId, pacer: Pacer, bids: List<Bid>, claims_made: Int }
+
+// The generator only spreads probes out in time, so it needn't be secret.
+pub fn Device.new(take id: DeviceId, take rng: random.Rng, timing: Timing = Timing {}) -> Device {
+  Device { id, pacer: Pacer(timing, rng), bids: [], claims_made: 0 }
+}
+
+// Starts to claim a set of related names. Don't use them until an event says that they're gained.
+pub fn Device.claim(edit self, preferred: [Text], now: MonotonicTime) -> ClaimId {
+  require not preferred.is_empty()
+
+  id = ClaimId(@claims_made)
+  @claims_made += 1
+  @bids.push(Bid(id, preferred, now + @pacer.start_delay()))
+  id
+}
+
+// Does whatever has come due. It's harmless to call this early or late.
+pub fn Device.tick(edit self, now: MonotonicTime) -> Output {
+  var output = Output {}
+  for edit bid in @bids {
+    if bid.tick(@pacer.timing, now) is some(action) { report(edit output, @id, bid, action) }
+  }
+
+  output
+}
+
+// When to call tick next, or none if the device has no claims. Any call that edits it may change
+// this.
+pub fn Device.next_tick(self) -> MonotonicTime? { @bids.min_by(bid => bid.due)?.due }
+
+// The names that a claim may use right now, or none if it has none.
+pub fn Device.held_names(self, claim_id: ClaimId) -> List<Text>? {
+  bid = try @bids.first_where(each => each.id == claim_id and each.is_held())
+  bid.set.names
+}

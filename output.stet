@@ -1,0 +1,32 @@
+// What a device hands back to its caller.
+
+import ./bid { Action, Bid, ClaimId }
+import ./messages { DeviceId, Kind, Message }
+
+pub type Change = gained
+
+// An event always carries a whole set of names, in the order of the preferred ones.
+pub data Event { claim_id: ClaimId, change: Change, names: List<Text> }
+
+// The messages to send to everyone on the channel, and what happened to this device's names.
+pub data Output { broadcasts: List<Message> = [], events: List<Event> = [] }
+
+table broadcast_for(action: Action) -> Kind? {
+  :probe             => :probe
+  :gain or :announce => :announcement
+}
+
+table change_for(action: Action) -> Change? {
+  :probe or :announce => none
+  :gain               => :gained
+}
+
+pub fn report(edit output: Output, sender: DeviceId, bid: Bid, action: Action) {
+  if broadcast_for(action) is some(kind) {
+    output.broadcasts.push(Message { sender, kind, names: bid.set.names })
+  }
+
+  if change_for(action) is some(change) {
+    output.events.push(Event { claim_id: bid.id, change, names: bid.set.names })
+  }
+}

@@ -1,0 +1,19 @@
+// How long a device waits between its steps.
+
+// The defaults suit a local network. On a slower channel, raise probe_interval above the time that
+// a message and its answer take.
+pub data Timing {
+  // A random wait of up to this long comes before the first probe, so that devices that are
+  // switched on together don't all speak at once.
+  max_jitter: Duration = 250ms,
+  probe_count: Int = 3,
+  // The wait for an objection after each probe, including the last.
+  probe_interval: Duration = 250ms,
+  // The wait between announcements starts at the first of these, and doubles up to the second.
+  announce_interval: Duration = 1s,
+  max_announce_interval: Duration = 30s,
+}
+  where max_jitter >= 0s
+    and probe_count >= 1
+    and probe_interval > 0s
+    and 0s < announce_interval <= max_announce_interval
