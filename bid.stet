@@ -1,7 +1,10 @@
 // One device's effort to get and keep one set of names. The set has a single phase, so it can't be
 // partly held.
 
+import ./contest { Contender }
+import ./messages { DeviceId }
 import ./name_set { NameSet }
+import ./pacer { Pacer }
 import ./timing { Timing }
 
 // Refers to a claim, whichever names it ends up with. It only means something to the device that
@@ -53,4 +56,26 @@ pub fn Bid.tick(edit self, timing: Timing, now: MonotonicTime) -> Action? {
 fn Bid.hold_for(edit self, wait: Duration, now: MonotonicTime) {
   @phase = :holding(wait)
   @due = now + wait
+}
+
+// Reacts to another device that wants or holds these names.
+pub fn Bid.meet(
+  edit self,
+  device: DeviceId,
+  rival: Contender,
+  names: NameSet,
+  edit pacer: Pacer,
+  now: MonotonicTime,
+) -> Action? {
+  if not @set.overlaps(names) { return none }
+
+  own = Contender { device, is_holder: @is_held() }
+  if own.beats(rival) {
+    // A prober needn't answer, since its next probe or its announcement is about to go out.
+    return if own.is_holder { :announce } else { none }
+  }
+
+  @phase = :probing(0)
+  @due = max(@due, now + pacer.timing.deferral + pacer.start_delay())
+  none
 }

@@ -9,7 +9,9 @@ must only panic explicitly
 
 import random
 import ./bid as bids { Bid }
+import ./contest { Contender }
 import ./messages
+import ./name_set { NameSet }
 import ./output as outputs { report }
 import ./pacer { Pacer }
 import ./timing as timings
@@ -40,7 +42,24 @@ pub fn Device.claim(edit self, preferred: [Text], now: MonotonicTime) -> ClaimId
   id
 }
 
-// Does whatever has come due. It's harmless to call this early or late.
+// Takes in a message from the channel, which may be this device's own.
+pub fn Device.hear(edit self, message: Message, now: MonotonicTime) -> Output {
+  var output = Output {}
+  if message.sender == @id or message.kind is :goodbye { return output }
+
+  rival = Contender { device: message.sender, is_holder: message.kind is :announcement }
+  names = NameSet(message.names)
+  for edit bid in @bids {
+    if bid.meet(@id, rival, names, edit @pacer, now) is some(action) {
+      report(edit output, @id, bid, action)
+    }
+  }
+
+  output
+}
+
+// Does whatever has come due. It's harmless to call this early or late, but first pass every
+// message that has arrived to hear, since silence is taken for consent.
 pub fn Device.tick(edit self, now: MonotonicTime) -> Output {
   var output = Output {}
   for edit bid in @bids {

@@ -9,6 +9,9 @@ pub data Timing {
   probe_count: Int = 3,
   // The wait for an objection after each probe, including the last.
   probe_interval: Duration = 250ms,
+  // After losing to a rival's probe, a device waits this long and then tries the same names again.
+  // By then the rival either defends them or has gone.
+  deferral: Duration = 1s,
   // The wait between announcements starts at the first of these, and doubles up to the second.
   announce_interval: Duration = 1s,
   max_announce_interval: Duration = 30s,
@@ -16,4 +19,5 @@ pub data Timing {
   where max_jitter >= 0s
     and probe_count >= 1
     and probe_interval > 0s
+    and deferral > 0s
     and 0s < announce_interval <= max_announce_interval

@@ -1,0 +1,59 @@
+// A device that overhears probes. Its id is "m", so between equals it beats "a" and loses to "z".
+
+import nameclaim { Kind }
+import ./helpers { at, lines, message, new_device, run_until }
+
+test "a holder answers any probe for any of its names, with the whole set" {
+  var device = new_device()
+  kitchen = device.claim(["Kitchen", "Oven"], at(0s))
+  _ = run_until(edit device, 1s)
+  probe = message(each("a", "z"), :probe, ["Hall", each("Kitchen", "OVEN")])
+  for _ in 0..3 {
+    expect lines(device.hear(probe, at(1s))) == ["announcement Kitchen+Oven"]
+  }
+
+  expect device.held_names(kitchen) == ["Kitchen", "Oven"]
+}
+
+test "a probe that touches two held sets is answered for both" {
+  var device = new_device()
+  for name in ["Hall", "Attic", "Porch"] { _ = device.claim([name], at(0s)) }
+  _ = run_until(edit device, 1s)
+  expect lines(device.hear(message("z", :probe, ["Porch", "Hall"]), at(1s)))
+    == ["announcement Hall", "announcement Porch"]
+}
+
+test "a stronger probe starts the count again, and a rival that goes away costs no name" {
+  var device = new_device()
+  _ = device.claim(["Kitchen", "Oven"], at(0s))
+  _ = run_until(edit device, 700ms)
+  expect lines(device.hear(message("z", :probe, ["Oven"]), at(700ms))) == []
+  expect run_until(edit device, 3s) == [
+    "1700 probe Kitchen+Oven",
+    "1950 probe Kitchen+Oven",
+    "2200 probe Kitchen+Oven",
+    "2450 announcement Kitchen+Oven",
+    "2450 gained Kitchen+Oven",
+  ]
+}
+
+test "a weaker probe, an echo, a goodbye and other names don't delay a claim" {
+  var device = new_device()
+  _ = device.claim(["Kitchen"], at(0s))
+  _ = run_until(edit device, 700ms)
+  harmless = [message("a", :probe, ["Kitchen"]), message("z", :goodbye, ["Kitchen"])]
+    + Kind.all.map(kind => message("m", kind, ["Kitchen"]))
+    + Kind.all.map(kind => message("z", kind, ["Hall"]))
+    + Kind.all.map(kind => message("z", kind, []))
+
+  for heard in harmless { expect lines(device.hear(heard, at(700ms))) == [] }
+  expect run_until(edit device, 1s) == ["750 announcement Kitchen", "750 gained Kitchen"]
+}
+
+test "a holder doesn't answer its own echo" {
+  var device = new_device()
+  kitchen = device.claim(["Kitchen"], at(0s))
+  _ = run_until(edit device, 1s)
+  expect lines(device.hear(message("m", each(Kind.all), ["Kitchen"]), at(1s))) == []
+  expect device.held_names(kitchen) == ["Kitchen"]
+}
