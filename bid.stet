@@ -1,42 +1,50 @@
 // One device's effort to get and keep one set of names. The set has a single phase, so it can't be
 // partly held.
 
+import ./alternatives { Alternatives }
 import ./contest { Contender }
 import ./messages { DeviceId }
 import ./name_set { NameSet }
 import ./pacer { Pacer }
-import ./timing { Timing }
 
 // Refers to a claim, whichever names it ends up with. It only means something to the device that
 // returned it.
 pub type ClaimId = distinct Int
 
-// probing has the number of probes sent so far, and holding the latest wait between announcements.
-pub type Phase = probing(Int) | holding(Duration)
+// A bid is choosing while it has no names to try, and exhausted once there are no more. probing has
+// the number of probes sent so far, and holding the latest wait between announcements.
+pub type Phase = choosing | probing(Int) | holding(Duration) | exhausted
 
 // A step that the channel or the caller has to be told about.
-pub type Action = probe | gain | announce
+pub type Action = probe | gain | announce | lose | give_up
 
 pub type Bid {
   pub readonly id: ClaimId,
+  pub readonly alternatives: Alternatives,
   pub readonly set: NameSet,
   pub readonly phase: Phase,
   // When the next step is taken.
   pub readonly due: MonotonicTime,
 }
 
-pub fn Bid.new(id: ClaimId, preferred: [Text], start: MonotonicTime) -> Bid {
-  Bid { id, set: NameSet(preferred), phase: :probing(0), due: start }
+pub fn Bid.new(id: ClaimId, take alternatives: Alternatives, now: MonotonicTime) -> Bid {
+  set = NameSet(alternatives.preferred)
+  Bid { id, alternatives, set, phase: :choosing, due: now }
 }
 
 pub fn Bid.is_held(self) -> Bool { @phase is :holding(_) }
 
+// Whether the bid is after the names in its set. Otherwise they're only the last that it tried.
+pub fn Bid.is_active(self) -> Bool { @phase is :probing(_) | :holding(_) }
+
 // Takes at most one step, and counts the next wait from now. So a caller that oversleeps can't cut
 // short the time that rivals have to object.
-pub fn Bid.tick(edit self, timing: Timing, now: MonotonicTime) -> Action? {
+pub fn Bid.tick(edit self, edit pacer: Pacer, now: MonotonicTime) -> Action? {
   if now < @due { return none }
 
+  timing = pacer.timing
   match @phase {
+    :choosing => @choose(edit pacer, now)
     :probing(sent) if sent < timing.probe_count => {
       @phase = :probing(sent + 1)
       @due = now + timing.probe_interval
@@ -50,7 +58,20 @@ pub fn Bid.tick(edit self, timing: Timing, now: MonotonicTime) -> Action? {
       @hold_for(min(wait * 2, timing.max_announce_interval), now)
       :announce
     }
+    :exhausted => none
   }
+}
+
+fn Bid.choose(edit self, edit pacer: Pacer, now: MonotonicTime) -> Action? {
+  names = @alternatives.next() else {
+    @phase = :exhausted
+    return :give_up
+  }
+
+  @set = NameSet(names)
+  @phase = :probing(0)
+  @due = now + pacer.start_delay()
+  none
 }
 
 fn Bid.hold_for(edit self, wait: Duration, now: MonotonicTime) {
@@ -67,7 +88,7 @@ pub fn Bid.meet(
   edit pacer: Pacer,
   now: MonotonicTime,
 ) -> Action? {
-  if not @set.overlaps(names) { return none }
+  if not @is_active() or not @set.overlaps(names) { return none }
 
   own = Contender { device, is_holder: @is_held() }
   if own.beats(rival) {
@@ -75,7 +96,15 @@ pub fn Bid.meet(
     return if own.is_holder { :announce } else { none }
   }
 
-  @phase = :probing(0)
-  @due = max(@due, now + pacer.timing.deferral + pacer.start_delay())
-  none
+  if not rival.is_holder {
+    // The probe may be stale, or its sender may yet lose to someone else, so keep the names for
+    // now.
+    @phase = :probing(0)
+    @due = max(@due, now + pacer.timing.deferral + pacer.start_delay())
+    return none
+  }
+
+  @phase = :choosing
+  @due = now
+  if own.is_holder { :lose } else { none }
 }

@@ -8,6 +8,7 @@ pub module
 must only panic explicitly
 
 import random
+import ./alternatives { Alternatives }
 import ./bid as bids { Bid }
 import ./contest { Contender }
 import ./messages
@@ -23,7 +24,11 @@ pub type Event = outputs.Event
 pub type Kind = messages.Kind
 pub type Message = messages.Message
 pub type Output = outputs.Output
+pub type Rename = alternatives.Rename
 pub type Timing = timings.Timing
+
+// The usual way to rename: "Kitchen (2)", "Kitchen (3)" and so on.
+pub fn numbered(name: Str, attempt: Int) -> Text? { "{name} ({attempt})" }
 
 pub type Device { pub readonly id: DeviceId, pacer: Pacer, bids: List<Bid>, claims_made: Int }
 
@@ -33,12 +38,17 @@ pub fn Device.new(take id: DeviceId, take rng: random.Rng, timing: Timing = Timi
 }
 
 // Starts to claim a set of related names. Don't use them until an event says that they're gained.
-pub fn Device.claim(edit self, preferred: [Text], now: MonotonicTime) -> ClaimId {
+pub fn Device.claim(
+  edit self,
+  preferred: [Text],
+  take rename: Rename,
+  now: MonotonicTime,
+) -> ClaimId {
   require not preferred.is_empty()
 
   id = ClaimId(@claims_made)
   @claims_made += 1
-  @bids.push(Bid(id, preferred, now + @pacer.start_delay()))
+  @bids.push(Bid(id, Alternatives(preferred, rename), now))
   id
 }
 
@@ -63,9 +73,10 @@ pub fn Device.hear(edit self, message: Message, now: MonotonicTime) -> Output {
 pub fn Device.tick(edit self, now: MonotonicTime) -> Output {
   var output = Output {}
   for edit bid in @bids {
-    if bid.tick(@pacer.timing, now) is some(action) { report(edit output, @id, bid, action) }
+    if bid.tick(edit @pacer, now) is some(action) { report(edit output, @id, bid, action) }
   }
 
+  @bids.retain(bid => bid.phase is not :exhausted)
   output
 }
 

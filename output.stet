@@ -3,7 +3,10 @@
 import ./bid { Action, Bid, ClaimId }
 import ./messages { DeviceId, Kind, Message }
 
-pub type Change = gained
+// A set may be used from when it's gained until it's lost. After a loss, the claim goes on to look
+// for other names. gave_up ends a claim that has run out of alternatives, and has the last names
+// that it tried.
+pub type Change = gained | lost | gave_up
 
 // An event always carries a whole set of names, in the order of the preferred ones.
 pub data Event { claim_id: ClaimId, change: Change, names: List<Text> }
@@ -14,11 +17,15 @@ pub data Output { broadcasts: List<Message> = [], events: List<Event> = [] }
 table broadcast_for(action: Action) -> Kind? {
   :probe             => :probe
   :gain or :announce => :announcement
+  :lose              => :goodbye
+  :give_up           => none
 }
 
 table change_for(action: Action) -> Change? {
   :probe or :announce => none
   :gain               => :gained
+  :lose               => :lost
+  :give_up            => :gave_up
 }
 
 pub fn report(edit output: Output, sender: DeviceId, bid: Bid, action: Action) {

@@ -1,12 +1,12 @@
 // A device that's alone on its channel.
 
-import nameclaim { Device, Event, Timing }
+import nameclaim { Device, Event, Timing, numbered }
 import random
 import ./helpers { at, exact, lines, message, new_device, run_until }
 
 test "a set is probed three times, and gained after one more wait" {
   var device = new_device()
-  kitchen = device.claim(["Kitchen", "Oven"], at(0s))
+  kitchen = device.claim(["Kitchen", "Oven"], numbered, at(0s))
   expect run_until(edit device, 749ms)
     == ["0 probe Kitchen+Oven", "250 probe Kitchen+Oven", "500 probe Kitchen+Oven"]
   expect lines(device.tick(at(749_999us))) == [] and device.held_names(kitchen) is none
@@ -19,7 +19,7 @@ test "a set is probed three times, and gained after one more wait" {
 
 test "announcements thin out, but never stop" {
   var device = new_device()
-  _ = device.claim(["Kitchen"], at(0s))
+  _ = device.claim(["Kitchen"], numbered, at(0s))
   _ = run_until(edit device, 750ms)
   expect run_until(edit device, 100s)
     == [1, 3, 7, 15, 31, 61, 91].map(second => "{second}750 announcement Kitchen")
@@ -27,15 +27,17 @@ test "announcements thin out, but never stop" {
 
 test "a caller that oversleeps skips no probe and no wait" {
   var device = new_device()
-  _ = device.claim(["Kitchen"], at(0s))
+  _ = device.claim(["Kitchen"], numbered, at(0s))
+  expect run_until(edit device, 0s) == ["0 probe Kitchen"]
   expect lines(device.tick(at(60s))) == ["probe Kitchen"]
   expect lines(device.tick(at(each(60s, 1s)))) == []
-  expect run_until(edit device, 60_749ms) == ["60250 probe Kitchen", "60500 probe Kitchen"]
+  expect run_until(edit device, 60_500ms)
+    == ["60250 probe Kitchen", "60500 announcement Kitchen", "60500 gained Kitchen"]
 }
 
 test "the timing can be changed for a slow channel" {
   var device = new_device(Timing { ..exact, probe_count: 2, probe_interval: 5s })
-  _ = device.claim(["Barn"], at(0s))
+  _ = device.claim(["Barn"], numbered, at(0s))
   expect run_until(edit device, 10s)
     == ["0 probe Barn", "5000 probe Barn", "10000 announcement Barn", "10000 gained Barn"]
 }
@@ -44,7 +46,7 @@ test "first probes are spread over a quarter of a second" {
   var waits = List<Duration>()
   for seed in 0..100 {
     var device = Device("m", random.new(seed))
-    _ = device.claim(["Kitchen"], at(0s))
+    _ = device.claim(["Kitchen"], numbered, at(0s))
     expect lines(device.tick(at(0s))) == []
     waits.push((device.next_tick() else panic("it has a claim")) - at(0s))
   }
@@ -56,9 +58,9 @@ test "first probes are spread over a quarter of a second" {
 test "each claim keeps its own time" {
   var device = new_device()
   expect device.next_tick() is none
-  hall = device.claim(["Hall"], at(0s))
+  hall = device.claim(["Hall"], numbered, at(0s))
   _ = run_until(edit device, 100ms)
-  porch = device.claim(["Porch"], at(100ms))
+  porch = device.claim(["Porch"], numbered, at(100ms))
   _ = run_until(edit device, 849ms)
   expect device.held_names(hall) == ["Hall"] and device.held_names(porch) is none
   expect run_until(edit device, 850ms) == ["850 announcement Porch", "850 gained Porch"]

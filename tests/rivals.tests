@@ -1,11 +1,11 @@
 // A device that overhears probes. Its id is "m", so between equals it beats "a" and loses to "z".
 
-import nameclaim { Kind }
+import nameclaim { Kind, numbered }
 import ./helpers { at, lines, message, new_device, run_until }
 
 test "a holder answers any probe for any of its names, with the whole set" {
   var device = new_device()
-  kitchen = device.claim(["Kitchen", "Oven"], at(0s))
+  kitchen = device.claim(["Kitchen", "Oven"], numbered, at(0s))
   _ = run_until(edit device, 1s)
   probe = message(each("a", "z"), :probe, ["Hall", each("Kitchen", "OVEN")])
   for _ in 0..3 {
@@ -17,7 +17,7 @@ test "a holder answers any probe for any of its names, with the whole set" {
 
 test "a probe that touches two held sets is answered for both" {
   var device = new_device()
-  for name in ["Hall", "Attic", "Porch"] { _ = device.claim([name], at(0s)) }
+  for name in ["Hall", "Attic", "Porch"] { _ = device.claim([name], numbered, at(0s)) }
   _ = run_until(edit device, 1s)
   expect lines(device.hear(message("z", :probe, ["Porch", "Hall"]), at(1s)))
     == ["announcement Hall", "announcement Porch"]
@@ -25,7 +25,7 @@ test "a probe that touches two held sets is answered for both" {
 
 test "a stronger probe starts the count again, and a rival that goes away costs no name" {
   var device = new_device()
-  _ = device.claim(["Kitchen", "Oven"], at(0s))
+  _ = device.claim(["Kitchen", "Oven"], numbered, at(0s))
   _ = run_until(edit device, 700ms)
   expect lines(device.hear(message("z", :probe, ["Oven"]), at(700ms))) == []
   expect run_until(edit device, 3s) == [
@@ -39,7 +39,7 @@ test "a stronger probe starts the count again, and a rival that goes away costs 
 
 test "a weaker probe, an echo, a goodbye and other names don't delay a claim" {
   var device = new_device()
-  _ = device.claim(["Kitchen"], at(0s))
+  _ = device.claim(["Kitchen"], numbered, at(0s))
   _ = run_until(edit device, 700ms)
   harmless = [message("a", :probe, ["Kitchen"]), message("z", :goodbye, ["Kitchen"])]
     + Kind.all.map(kind => message("m", kind, ["Kitchen"]))
@@ -52,7 +52,7 @@ test "a weaker probe, an echo, a goodbye and other names don't delay a claim" {
 
 test "a holder doesn't answer its own echo" {
   var device = new_device()
-  kitchen = device.claim(["Kitchen"], at(0s))
+  kitchen = device.claim(["Kitchen"], numbered, at(0s))
   _ = run_until(edit device, 1s)
   expect lines(device.hear(message("m", each(Kind.all), ["Kitchen"]), at(1s))) == []
   expect device.held_names(kitchen) == ["Kitchen"]

@@ -1,0 +1,74 @@
+// A device that finds its names taken. Its id is "m".
+
+import nameclaim { numbered }
+import ./helpers { at, lines, message, new_device, run_until }
+
+test "one taken name renames the whole set, even at the last moment" {
+  var device = new_device()
+  kitchen = device.claim(["Kitchen", "Oven"], numbered, at(0s))
+  _ = run_until(edit device, 749ms)
+  taken = message(each("a", "z"), :announcement, [each("kitchen", "Oven")])
+  expect lines(device.hear(taken, at(750ms))) == []
+  expect run_until(edit device, 1499ms)
+    == [750, 1000, 1250].map(ms => "{ms} probe Kitchen (2)+Oven (2)")
+  _ = run_until(edit device, 1500ms)
+  expect device.held_names(kitchen) == ["Kitchen (2)", "Oven (2)"]
+}
+
+test "copies of an announcement skip no alternative, and numbers don't pile up" {
+  var device = new_device()
+  kitchen = device.claim(["Kitchen"], numbered, at(0s))
+  for name in ["Kitchen", "Kitchen", "Kitchen (2)"] {
+    _ = run_until(edit device, 0s)
+    for _ in 0..2 { _ = device.hear(message("a", :announcement, [name]), at(0s)) }
+  }
+
+  _ = run_until(edit device, 750ms)
+  expect device.held_names(kitchen) == ["Kitchen (3)"]
+}
+
+test "the weaker of two holders loses its whole set at once, and probes for another" {
+  var device = new_device()
+  kitchen = device.claim(["Kitchen", "Oven"], numbered, at(0s))
+  hall = device.claim(["Hall"], numbered, at(0s))
+  _ = run_until(edit device, 5s)
+  expect lines(device.hear(message("z", :announcement, ["Oven"]), at(5s)))
+    == ["goodbye Kitchen+Oven", "lost Kitchen+Oven"]
+  _ = run_until(edit device, 5749ms)
+  expect device.held_names(kitchen) is none and device.held_names(hall) == ["Hall"]
+  _ = run_until(edit device, 5750ms)
+  expect device.held_names(kitchen) == ["Kitchen (2)", "Oven (2)"]
+}
+
+test "the stronger of two holders keeps its names, and tells the other" {
+  var device = new_device()
+  kitchen = device.claim(["Kitchen"], numbered, at(0s))
+  _ = run_until(edit device, 5s)
+  expect lines(device.hear(message("a", :announcement, ["Kitchen"]), at(5s)))
+    == ["announcement Kitchen"]
+  expect device.held_names(kitchen) == ["Kitchen"]
+}
+
+fn only_galley(name: Str, attempt: Int) -> Text? {
+  if name == "Kitchen" and attempt == 2 { "Galley" } else { none }
+}
+
+test "a claim gives up when its alternatives run out" {
+  var device = new_device()
+  _ = device.claim(["Kitchen"], only_galley, at(0s))
+  for name in ["Kitchen", "Galley"] {
+    expect run_until(edit device, 0s) == ["0 probe {name}"]
+    _ = device.hear(message("a", :announcement, [name]), at(0s))
+  }
+
+  expect run_until(edit device, 60s) == ["0 gave_up Galley"]
+  expect device.next_tick() is none
+}
+
+test "a set isn't claimed in part when only some of its names have alternatives" {
+  var device = new_device()
+  _ = device.claim(["Kitchen", "Oven"], only_galley, at(0s))
+  _ = run_until(edit device, 0s)
+  _ = device.hear(message("a", :announcement, ["Kitchen"]), at(0s))
+  expect run_until(edit device, 60s) == ["0 gave_up Kitchen+Oven"]
+}
