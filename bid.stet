@@ -70,7 +70,7 @@ fn Bid.choose(edit self, edit pacer: Pacer, now: MonotonicTime) -> Action? {
 
   @set = NameSet(names)
   @phase = :probing(0)
-  @due = now + pacer.start_delay()
+  @due = now + pacer.start_delay(now)
   none
 }
 
@@ -100,10 +100,11 @@ pub fn Bid.meet(
     // The probe may be stale, or its sender may yet lose to someone else, so keep the names for
     // now.
     @phase = :probing(0)
-    @due = max(@due, now + pacer.timing.deferral + pacer.start_delay())
+    @due = max(@due, now + pacer.timing.deferral + pacer.start_delay(now))
     return none
   }
 
+  pacer.note_conflict(now)
   @phase = :choosing
   @due = now
   if own.is_holder { :lose } else { none }

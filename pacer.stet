@@ -1,14 +1,41 @@
-// Decides when a device may start a round of probes.
+// Decides when a device may start a round of probes. All its claims share one pacer, since they
+// share the channel.
 
 import random
 import ./timing { Timing }
 
-pub type Pacer { pub readonly timing: Timing, rng: random.Rng }
+pub type Pacer {
+  pub readonly timing: Timing,
+  rng: random.Rng,
+  // The conflicts in the latest row, counted up to the limit, and when they're forgotten.
+  conflicts: Int,
+  forget_at: MonotonicTime,
+}
 
-pub fn Pacer.new(timing: Timing, take rng: random.Rng) -> Pacer { Pacer { timing, rng } }
+pub fn Pacer.new(timing: Timing, take rng: random.Rng) -> Pacer {
+  Pacer { timing, rng, conflicts: 0, forget_at: MonotonicTime.distant_past() }
+}
 
-pub fn Pacer.start_delay(edit self) -> Duration {
-  claim 0s <= result <= @timing.max_jitter
+pub fn Pacer.note_conflict(edit self, now: MonotonicTime) {
+  if now >= @forget_at { @conflicts = 0 }
+  if @conflicts < @timing.conflict_limit { @conflicts += 1 }
 
-  @rng.between(0, @timing.max_jitter.micros()) * 1us
+  // The silence that a slowdown enforces isn't a sign that the channel has calmed down.
+  enforced = if @conflicts >= @timing.conflict_limit { @timing.slowdown } else { 0s }
+  @forget_at = now + enforced + @timing.quiet_period
+}
+
+pub fn Pacer.is_slowed(self, now: MonotonicTime) -> Bool {
+  @conflicts >= @timing.conflict_limit and now < @forget_at
+}
+
+pub fn Pacer.start_delay(edit self, now: MonotonicTime) -> Duration {
+  claim if @is_slowed(now) {
+    result >= @timing.slowdown
+  } else {
+    0s <= result <= @timing.max_jitter
+  }
+
+  jitter = @rng.between(0, @timing.max_jitter.micros()) * 1us
+  if @is_slowed(now) { @timing.slowdown + jitter } else { jitter }
 }

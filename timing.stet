@@ -12,6 +12,11 @@ pub data Timing {
   // After losing to a rival's probe, a device waits this long and then tries the same names again.
   // By then the rival either defends them or has gone.
   deferral: Duration = 1s,
+  // After conflict_limit conflicts in a row, each round of probes waits for slowdown as well. The
+  // row ends when quiet_period passes without a conflict, not counting that wait.
+  conflict_limit: Int = 15,
+  slowdown: Duration = 5s,
+  quiet_period: Duration = 10s,
   // The wait between announcements starts at the first of these, and doubles up to the second.
   announce_interval: Duration = 1s,
   max_announce_interval: Duration = 30s,
@@ -20,4 +25,7 @@ pub data Timing {
     and probe_count >= 1
     and probe_interval > 0s
     and deferral > 0s
+    and conflict_limit >= 1
+    and 0s < slowdown
+    and quiet_period > 0s
     and 0s < announce_interval <= max_announce_interval
