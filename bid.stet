@@ -16,7 +16,7 @@ pub type ClaimId = distinct Int
 pub type Phase = choosing | probing(Int) | holding(Duration) | exhausted
 
 // A step that the channel or the caller has to be told about.
-pub type Action = probe | gain | announce | lose | give_up
+pub type Action = probe | gain | announce | lose | release | give_up
 
 pub type Bid {
   pub readonly id: ClaimId,
@@ -108,4 +108,15 @@ pub fn Bid.meet(
   @phase = :choosing
   @due = now
   if own.is_holder { :lose } else { none }
+}
+
+// Probes for the same names from the start, since the earlier probes went to another audience.
+pub fn Bid.reprobe(edit self, edit pacer: Pacer, now: MonotonicTime) -> Action? {
+  if not @is_active() { return none }
+
+  was_held = @is_held()
+  start = now + pacer.start_delay(now)
+  @phase = :probing(0)
+  @due = if was_held { start } else { max(@due, start) }
+  if was_held { :lose } else { none }
 }

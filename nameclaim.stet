@@ -80,6 +80,27 @@ pub fn Device.tick(edit self, now: MonotonicTime) -> Output {
   output
 }
 
+// Ends a claim. If it holds no names, or has already ended, there's nothing to report.
+pub fn Device.release(edit self, claim_id: ClaimId) -> Output {
+  var output = Output {}
+  index = @bids.find_where(each => each.id == claim_id) else return output
+  bid = @bids.remove(index)
+  if bid.is_held() { report(edit output, @id, bid, :release) }
+  output
+}
+
+// Call this when the device joins another network, or may have missed messages while it slept or
+// its link was down. It loses its names and probes for them as a newcomer, so that it doesn't take
+// one from a device that's using it.
+pub fn Device.rejoin(edit self, now: MonotonicTime) -> Output {
+  var output = Output {}
+  for edit bid in @bids {
+    if bid.reprobe(edit @pacer, now) is some(action) { report(edit output, @id, bid, action) }
+  }
+
+  output
+}
+
 // When to call tick next, or none if the device has no claims. Any call that edits it may change
 // this.
 pub fn Device.next_tick(self) -> MonotonicTime? { @bids.min_by(bid => bid.due)?.due }

@@ -3,10 +3,10 @@
 import ./bid { Action, Bid, ClaimId }
 import ./messages { DeviceId, Kind, Message }
 
-// A set may be used from when it's gained until it's lost. After a loss, the claim goes on to look
-// for other names. gave_up ends a claim that has run out of alternatives, and has the last names
-// that it tried.
-pub type Change = gained | lost | gave_up
+// A set may be used from when it's gained until it's lost or released. After a loss, the claim goes
+// on trying. gave_up ends a claim that has run out of alternatives, and has the last names it
+// tried.
+pub type Change = gained | lost | released | gave_up
 
 // An event always carries a whole set of names, in the order of the preferred ones.
 pub data Event { claim_id: ClaimId, change: Change, names: List<Text> }
@@ -17,7 +17,7 @@ pub data Output { broadcasts: List<Message> = [], events: List<Event> = [] }
 table broadcast_for(action: Action) -> Kind? {
   :probe             => :probe
   :gain or :announce => :announcement
-  :lose              => :goodbye
+  :lose or :release  => :goodbye
   :give_up           => none
 }
 
@@ -25,6 +25,7 @@ table change_for(action: Action) -> Change? {
   :probe or :announce => none
   :gain               => :gained
   :lose               => :lost
+  :release            => :released
   :give_up            => :gave_up
 }
 
