@@ -6,6 +6,7 @@ import ./contest { Contender }
 import ./messages { DeviceId }
 import ./name_set { NameSet }
 import ./pacer { Pacer }
+import ./timing { Timing }
 
 // Refers to a claim, whichever names it ends up with. It only means something to the device that
 // returned it.
@@ -37,14 +38,46 @@ pub fn Bid.is_held(self) -> Bool { @phase is :holding(_) }
 // Whether the bid is after the names in its set. Otherwise they're only the last that it tried.
 pub fn Bid.is_active(self) -> Bool { @phase is :probing(_) | :holding(_) }
 
+pub fn Bid.needs_names(self, now: MonotonicTime) -> Bool { @phase is :choosing and now >= @due }
+
+// Moves on to the next names to try, and adds their keys to those that the device's bids are using.
+// It passes over those, since the device ignores its own probes and would never see the clash.
+pub fn Bid.choose(
+  edit self,
+  edit in_use: Set<Text>,
+  edit pacer: Pacer,
+  now: MonotonicTime,
+) -> Action? {
+  if not @needs_names(now) { return none }
+
+  // A rename function may offer the same name forever, so the search stops once it has had enough
+  // tries to get past every name in use, and resumes later.
+  tries = in_use.size + 1
+  for _ in 0..tries {
+    names = @alternatives.next() else {
+      @phase = :exhausted
+      return :give_up
+    }
+
+    @set = NameSet(names)
+    if not in_use.has_any(@set.keys) {
+      in_use.add_all(@set.keys)
+      @phase = :probing(0)
+      @due = now + pacer.start_delay(now)
+      return none
+    }
+  }
+
+  @due = now + pacer.timing.slowdown
+  none
+}
+
 // Takes at most one step, and counts the next wait from now. So a caller that oversleeps can't cut
 // short the time that rivals have to object.
-pub fn Bid.tick(edit self, edit pacer: Pacer, now: MonotonicTime) -> Action? {
+pub fn Bid.tick(edit self, timing: Timing, now: MonotonicTime) -> Action? {
   if now < @due { return none }
 
-  timing = pacer.timing
   match @phase {
-    :choosing => @choose(edit pacer, now)
     :probing(sent) if sent < timing.probe_count => {
       @phase = :probing(sent + 1)
       @due = now + timing.probe_interval
@@ -58,20 +91,8 @@ pub fn Bid.tick(edit self, edit pacer: Pacer, now: MonotonicTime) -> Action? {
       @hold_for(min(wait * 2, timing.max_announce_interval), now)
       :announce
     }
-    :exhausted => none
+    :choosing | :exhausted => none
   }
-}
-
-fn Bid.choose(edit self, edit pacer: Pacer, now: MonotonicTime) -> Action? {
-  names = @alternatives.next() else {
-    @phase = :exhausted
-    return :give_up
-  }
-
-  @set = NameSet(names)
-  @phase = :probing(0)
-  @due = now + pacer.start_delay(now)
-  none
 }
 
 fn Bid.hold_for(edit self, wait: Duration, now: MonotonicTime) {
@@ -97,8 +118,7 @@ pub fn Bid.meet(
   }
 
   if not rival.is_holder {
-    // The probe may be stale, or its sender may yet lose to someone else, so keep the names for
-    // now.
+    // The probe may be stale, or its sender may yet lose to someone else, so keep the names.
     @phase = :probing(0)
     @due = max(@due, now + pacer.timing.deferral + pacer.start_delay(now))
     return none

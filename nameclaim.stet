@@ -72,12 +72,27 @@ pub fn Device.hear(edit self, message: Message, now: MonotonicTime) -> Output {
 // message that has arrived to hear, since silence is taken for consent.
 pub fn Device.tick(edit self, now: MonotonicTime) -> Output {
   var output = Output {}
+  if @bids.any(bid => bid.needs_names(now)) { @choose_names(now, edit output) }
   for edit bid in @bids {
-    if bid.tick(edit @pacer, now) is some(action) { report(edit output, @id, bid, action) }
+    if bid.tick(@pacer.timing, now) is some(action) { report(edit output, @id, bid, action) }
+  }
+
+  output
+}
+
+fn Device.choose_names(edit self, now: MonotonicTime, edit output: Output) {
+  var in_use = Set<Text>()
+  for bid in @bids {
+    if bid.is_active() { in_use.add_all(bid.set.keys) }
+  }
+
+  for edit bid in @bids {
+    if bid.choose(edit in_use, edit @pacer, now) is some(action) {
+      report(edit output, @id, bid, action)
+    }
   }
 
   @bids.retain(bid => bid.phase is not :exhausted)
-  output
 }
 
 // Ends a claim. If it holds no names, or has already ended, there's nothing to report.

@@ -1,6 +1,6 @@
 // A device that finds its names taken. Its id is "m".
 
-import nameclaim { numbered }
+import nameclaim { ClaimId, numbered }
 import ./helpers { at, lines, message, new_device, run_until }
 
 test "one taken name renames the whole set, even at the last moment" {
@@ -71,4 +71,39 @@ test "a set isn't claimed in part when only some of its names have alternatives"
   _ = run_until(edit device, 0s)
   _ = device.hear(message("a", :announcement, ["Kitchen"]), at(0s))
   expect run_until(edit device, 60s) == ["0 gave_up Kitchen+Oven"]
+}
+
+test "claims on one device never share a name, and the first one made gets it" {
+  var device = new_device()
+  var speakers = List<ClaimId>()
+  for _ in 0..20 { speakers.push(device.claim(["Speaker"], numbered, at(0s))) }
+  _ = run_until(edit device, 750ms)
+  expect device.held_names(speakers[0]) == ["Speaker"]
+  for i in 1..20 {
+    expect device.held_names(speakers[i]) == ["Speaker ({i + 1})"]
+  }
+}
+
+test "an alternative that the device already holds is passed over" {
+  var device = new_device()
+  first = device.claim(["Kitchen"], numbered, at(0s))
+  second = device.claim(["kitchen (2)"], numbered, at(0s))
+  _ = run_until(edit device, 1s)
+  _ = device.hear(message("z", :announcement, ["Kitchen"]), at(1s))
+  _ = run_until(edit device, 2s)
+  expect device.held_names(first) == ["Kitchen (3)"]
+  expect device.held_names(second) == ["kitchen (2)"]
+}
+
+fn unchanged(name: Str, _attempt: Int) -> Text? { name }
+
+test "a claim that insists on its name waits for the device's other claim to end" {
+  var device = new_device()
+  first = device.claim(["Kitchen"], numbered, at(0s))
+  second = device.claim(["Kitchen"], unchanged, at(0s))
+  _ = run_until(edit device, 60s)
+  expect device.held_names(second) is none
+  _ = device.release(first)
+  _ = run_until(edit device, 66s)
+  expect device.held_names(second) == ["Kitchen"]
 }
