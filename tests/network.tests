@@ -1,0 +1,223 @@
+// Many devices on a simulated channel. A referee checks the rules from what the devices send, hear
+// and report, and uses none of the package's own logic.
+
+import nameclaim { ClaimId, Device, Message, Output, numbered }
+import random
+import ./helpers { at }
+
+// What the referee has seen of one device.
+type Node {
+  device: Device,
+  segment: Int,
+  claims: List<ClaimId> = [],
+  held: Map<ClaimId, List<Text>> = Map(),
+  // When each set was probed for, since it was last contested or gained.
+  probes: Map<List<Text>, List<MonotonicTime>> = Map(),
+}
+
+fn share_a_name(a: [Text], b: [Text]) -> Bool {
+  a.any(one => b.any(other => one.equals_no_case_ascii(other)))
+}
+
+fn Node.hear(edit self, message: Message, now: MonotonicTime) -> Output {
+  output = @device.hear(message, now)
+  is_rival = message.sender != @device.id and message.kind is not :goodbye
+  is_holder = message.kind is :announcement
+  is_stronger = message.sender > @device.id
+  if is_rival and (is_holder or is_stronger) {
+    @probes.retain((names, _) => not share_a_name(names, message.names))
+  }
+
+  // Each challenged set is either defended or lost to a stronger holder, and nothing else is said.
+  challenged = @held.values().filter(names => is_rival and share_a_name(names, message.names))
+  loses = is_holder and is_stronger
+  expect output.broadcasts.map(sent => sent.names).sorted() == challenged.sorted()
+  expect output.broadcasts.all(sent => sent.kind == if loses { :goodbye } else { :announcement })
+  expect output.events.size == if loses { challenged.size } else { 0 }
+  output
+}
+
+fn Node.referee(edit self, output: Output, now: MonotonicTime) {
+  for event in output.events {
+    match event.change {
+      :gained => {
+        times = (@probes.swap_remove(event.names) else []) + [now]
+        expect times.size == 4
+        for i in 1..4 { expect times[i] - times[i - 1] >= 250ms }
+        expect not @held.any(
+          (id, names) => id == event.claim_id or share_a_name(names, event.names)
+        )
+        @held[event.claim_id] = event.names
+      }
+      :lost | :released => expect @held.swap_remove(event.claim_id) == event.names
+      :gave_up => panic("numbers never run out")
+    }
+  }
+
+  for sent in output.broadcasts {
+    expect sent.sender == @device.id
+    expect (sent.kind is :announcement) == @held.values().has(sent.names)
+    if sent.kind is :probe {
+      edit times = @probes.get_or_insert(sent.names, [])
+      times = times.last_items(2) + [now]
+    }
+  }
+
+  for id in @claims { expect @device.held_names(id) == @held.get(id) }
+}
+
+type Delivery { due: MonotonicTime, to: Int, packet: List<u8> }
+
+fn is_sooner(a: Delivery, b: Delivery) -> Bool { a.due < b.due }
+
+type Network {
+  rng: random.Rng,
+  now: MonotonicTime = at(0s),
+  nodes: List<Node> = [],
+  in_flight: Heap<Delivery> = Heap(),
+  // A faulty channel loses and repeats messages, and delays them for longer than a round of probes.
+  is_faulty: Bool = false,
+  losses: Int = 0,
+}
+
+fn Network.add_device(edit self, segment: Int) {
+  device = Device("{@rng.below(1000)}-{@nodes.size}", random.new(@rng.next()))
+  @nodes.push(Node { device, segment })
+}
+
+fn Network.claim(edit self, index: Int, names: [Text]) {
+  edit node = @nodes[index]
+  node.claims.push(node.device.claim(names, numbered, @now))
+}
+
+// Sends a device's broadcasts to its whole segment, itself included.
+fn Network.send(edit self, from: Int, output: Output) {
+  @nodes[from].referee(output, @now)
+  @losses += output.events.count(event => event.change is :lost)
+  for message in output.broadcasts {
+    for to, node in @nodes {
+      if node.segment != @nodes[from].segment { continue }
+      (copies, max_delay) = if @is_faulty { (@rng.below(3), 2000) } else { (1, 100) }
+      for _ in 0..copies {
+        due = @now + @rng.below(max_delay) * 1ms
+        @in_flight.push(Delivery { due, to, packet: message.encode() }, is_sooner)
+      }
+    }
+  }
+}
+
+fn Network.run_for(edit self, duration: Duration) {
+  end = @now + duration
+  while @now < end {
+    next_tick = @nodes.filter_map(node => node.device.next_tick()).min() else end
+    @now = min(min(next_tick, @in_flight.peek()?.due else end), end)
+    while @in_flight.peek()?.due == @now and @in_flight.pop(is_sooner) is some(delivery) {
+      message = Message.decode(delivery.packet) else panic("packets aren't damaged")
+      output = @nodes[delivery.to].hear(message, @now)
+      @send(delivery.to, output)
+    }
+
+    for index in 0..@nodes.size {
+      output = @nodes[index].device.tick(@now)
+      @send(index, output)
+    }
+  }
+}
+
+fn Network.names(self) -> List<Text> {
+  @nodes.flat_map(node => node.held.values().flat_map(names => names))
+}
+
+fn Network.expect_settled(self) {
+  expect @nodes.all(node => node.claims.all(id => node.held.has(id)))
+  expect Set.of(@names().map(name => name.lower_ascii())).size == @names().size
+}
+
+// These overlap in a circle, in spelling, and with each other's alternatives.
+const wishes: List<List<Text>> = [["A"], ["a"], ["A", "B"], ["B", "C"], ["C", "A"], ["A (2)"]]
+
+type Wish = Int where 0 <= it < 6
+type Index = Int where 0 <= it < 4
+type Pause = Int where 0 <= it <= 30
+
+test "on a sound channel, nobody gains a name that it has to give back" (
+  seed: u32,
+  claims: [(Index, Wish, Pause)],
+) {
+  set_time_limit(120s)
+  var network = Network { rng: random.new(seed) }
+  for _ in 0..4 { network.add_device(0) }
+  for (index, wish, pause) in claims {
+    network.claim(index, wishes[wish])
+    network.run_for(pause * 50ms)
+  }
+
+  network.run_for(10s * claims.size)
+  network.expect_settled()
+  expect network.losses == 0
+}
+
+type Step = want(Index, Wish) | release(Index) | switch_segment(Index) | rejoin(Index)
+
+test "names are unique again after any splits and faults" (seed: u32, steps: [(Step, Pause)]) {
+  set_time_limit(120s)
+  var network = Network { rng: random.new(seed), is_faulty: true }
+  for index in 0..4 {
+    network.add_device(index % 2)
+    network.claim(index, wishes[index])
+  }
+
+  for (step, pause) in steps {
+    match step {
+      :want(index, wish) => network.claim(index, wishes[wish])
+      :release(index) => if network.nodes[index].claims.pop() is some(id) {
+        output = network.nodes[index].device.release(id)
+        network.send(index, output)
+        expect not network.nodes[index].held.has(id)
+      }
+      :switch_segment(index) => network.nodes[index].segment = 1 - network.nodes[index].segment
+      :rejoin(index) => {
+        network.nodes[index].probes.clear()
+        output = network.nodes[index].device.rejoin(network.now)
+        network.send(index, output)
+      }
+    }
+
+    network.run_for(pause * 100ms)
+  }
+
+  network.is_faulty = false
+  for edit node in network.nodes { node.segment = 0 }
+  network.run_for(30s + 10s * network.nodes.sum(node => node.claims.size))
+  network.expect_settled()
+}
+
+fn kitchens(count: Int) -> List<Text> {
+  (["Kitchen"] + List.filled_by(count - 1, i => "Kitchen ({i + 2})")).sorted()
+}
+
+test "a crowd that's switched on together takes the numbers in turn, and wastes none" {
+  count = each(2, 3, 30)
+  var network = Network { rng: random.new(count) }
+  for index in 0..count {
+    network.add_device(0)
+    network.claim(index, ["Kitchen"])
+  }
+
+  network.run_for(120s)
+  expect network.names().sorted() == kitchens(count) and network.losses == 0
+}
+
+test "two quiet networks that merge unnoticed rename one holder of each name" {
+  var network = Network { rng: random.new(each(0..5)) }
+  for index in 0..6 {
+    network.add_device(index % 2)
+    network.claim(index, ["Kitchen"])
+  }
+
+  network.run_for(1h)
+  expect network.names().sorted() == (kitchens(3) + kitchens(3)).sorted()
+  for edit node in network.nodes { node.segment = 0 }
+  network.run_for(40s)
+  expect network.names().sorted() == kitchens(6) and network.losses == 3
+}
