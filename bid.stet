@@ -27,6 +27,8 @@ pub type Bid {
   // When the next step is taken.
   pub readonly due: MonotonicTime,
 }
+  // Renaming never leaves a name out.
+  claim @set.names.size == @alternatives.preferred.size
 
 pub fn Bid.new(id: ClaimId, take alternatives: Alternatives, now: MonotonicTime) -> Bid {
   set = NameSet(alternatives.preferred)

@@ -54,12 +54,37 @@ pub fn Device.claim(
 
 // Takes in a message from the channel, which may be this device's own.
 pub fn Device.hear(edit self, message: Message, now: MonotonicTime) -> Output {
+  // An echo changes nothing.
+  claim if message.sender == @id { identical(self, old self) and result == Output {} }
+
+  claim @bids.size == old @bids.size
+  claim every i, before in old @bids {
+    is_fair_outcome(before, @bids[i], @id, message, before.set.overlaps(NameSet(message.names)))
+  }
+
+  // A probe for a held name is always answered, with the whole set.
+  claim every before in old @bids {
+    if is_challenge(before, @id, message, before.set.overlaps(NameSet(message.names))) {
+      announces(result, @id, before)
+    }
+  }
+
   var output = Output {}
   if message.sender == @id or message.kind is :goodbye { return output }
 
   rival = Contender { device: message.sender, is_holder: message.kind is :announcement }
   names = NameSet(message.names)
-  for edit bid in @bids {
+  for done, edit bid in @bids {
+    invariant every i in 0..done {
+      is_fair_outcome((old @bids)[i], @bids[i], @id, message, (old @bids)[i].set.overlaps(names))
+    }
+
+    invariant every i in 0..done {
+      if is_challenge((old @bids)[i], @id, message, (old @bids)[i].set.overlaps(names)) {
+        announces(output, @id, (old @bids)[i])
+      }
+    }
+
     if bid.meet(@id, rival, names, edit @pacer, now) is some(action) {
       report(edit output, @id, bid, action)
     }
@@ -124,4 +149,36 @@ pub fn Device.next_tick(self) -> MonotonicTime? { @bids.min_by(bid => bid.due)?.
 pub fn Device.held_names(self, claim_id: ClaimId) -> List<Text>? {
   bid = try @bids.first_where(each => each.id == claim_id and each.is_held())
   bid.set.names
+}
+
+// What hearing a message may do to one of a device's bids.
+spec fn is_fair_outcome(
+  before: Bid,
+  after: Bid,
+  device: DeviceId,
+  heard: Message,
+  overlaps: Bool,
+) -> Bool {
+  is_conflict = before.is_active() and overlaps and heard.sender != device
+  gives_way = match heard.kind {
+    :probe => not before.is_held() and heard.sender > device
+    :announcement => not before.is_held() or heard.sender > device
+    :goodbye => false
+  }
+
+  if is_conflict and gives_way {
+    after.phase is :choosing | :probing(0)
+  } else {
+    identical(after, before)
+  }
+}
+
+spec fn is_challenge(bid: Bid, device: DeviceId, heard: Message, overlaps: Bool) -> Bool {
+  bid.is_held() and overlaps and heard.kind is :probe and heard.sender != device
+}
+
+spec fn announces(output: Output, device: DeviceId, bid: Bid) -> Bool {
+  any sent in output.broadcasts {
+    sent.sender == device and sent.kind is :announcement and sent.names == bid.set.names
+  }
 }
