@@ -77,6 +77,15 @@ pub fn Bid.choose(
 // Takes at most one step, and counts the next wait from now. So a caller that oversleeps can't cut
 // short the time that rivals have to object.
 pub fn Bid.tick(edit self, timing: Timing, now: MonotonicTime) -> Action? {
+  // Uncontested probes do lead to the names.
+  claim if now >= old @due and old @phase is :probing(sent) {
+    if sent < timing.probe_count {
+      result == :probe and @phase is :probing(next) and next == sent + 1
+    } else {
+      result == :gain and @is_held()
+    }
+  }
+
   if now < @due { return none }
 
   match @phase {

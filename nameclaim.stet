@@ -96,9 +96,19 @@ pub fn Device.hear(edit self, message: Message, now: MonotonicTime) -> Output {
 // Does whatever has come due. It's harmless to call this early or late, but first pass every
 // message that has arrived to hear, since silence is taken for consent.
 pub fn Device.tick(edit self, now: MonotonicTime) -> Output {
+  // What's reported as gained is a whole set, whose probes were complete.
+  claim every event in result.events {
+    if event.change is :gained { is_earned(event, old @bids, old @pacer.timing, now) }
+  }
+
   var output = Output {}
   if @bids.any(bid => bid.needs_names(now)) { @choose_names(now, edit output) }
+  spec chosen = @bids
   for edit bid in @bids {
+    invariant every event in output.events {
+      if event.change is :gained { is_earned(event, chosen, @pacer.timing, now) }
+    }
+
     if bid.tick(@pacer.timing, now) is some(action) { report(edit output, @id, bid, action) }
   }
 
@@ -106,12 +116,25 @@ pub fn Device.tick(edit self, now: MonotonicTime) -> Output {
 }
 
 fn Device.choose_names(edit self, now: MonotonicTime, edit output: Output) {
+  claim @pacer.timing == old @pacer.timing
+  claim every bid in @bids {
+    bid.phase is :choosing | :probing(0) or any before in old @bids { identical(bid, before) }
+  }
+
+  claim if has_no_gain(old output) { has_no_gain(output) }
+
   var in_use = Set<Text>()
   for bid in @bids {
     if bid.is_active() { in_use.add_all(bid.set.keys) }
   }
 
-  for edit bid in @bids {
+  for done, edit bid in @bids {
+    invariant every i in 0..done {
+      @bids[i].phase is :choosing | :probing(0) | :exhausted or identical(@bids[i], (old @bids)[i])
+    }
+
+    invariant if has_no_gain(old output) { has_no_gain(output) }
+
     if bid.choose(edit in_use, edit @pacer, now) is some(action) {
       report(edit output, @id, bid, action)
     }
@@ -147,6 +170,13 @@ pub fn Device.next_tick(self) -> MonotonicTime? { @bids.min_by(bid => bid.due)?.
 
 // The names that a claim may use right now, or none if it has none.
 pub fn Device.held_names(self, claim_id: ClaimId) -> List<Text>? {
+  claim (result is not none) == @bids.any(bid => bid.id == claim_id and bid.is_held())
+  claim if result is some(names) {
+    any bid in @bids {
+      bid.id == claim_id and bid.phase is :holding(_) and bid.set.names == names
+    }
+  }
+
   bid = try @bids.first_where(each => each.id == claim_id and each.is_held())
   bid.set.names
 }
@@ -180,5 +210,19 @@ spec fn is_challenge(bid: Bid, device: DeviceId, heard: Message, overlaps: Bool)
 spec fn announces(output: Output, device: DeviceId, bid: Bid) -> Bool {
   any sent in output.broadcasts {
     sent.sender == device and sent.kind is :announcement and sent.names == bid.set.names
+  }
+}
+
+spec fn has_no_gain(output: Output) -> Bool {
+  every event in output.events { event.change is not :gained }
+}
+
+spec fn is_earned(event: Event, before: [Bid], timing: Timing, now: MonotonicTime) -> Bool {
+  any bid in before {
+    bid.id == event.claim_id
+      and bid.set.names == event.names
+      and now >= bid.due
+      and bid.phase is :probing(sent)
+      and sent >= timing.probe_count
   }
 }

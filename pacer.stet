@@ -8,8 +8,8 @@ pub type Pacer {
   pub readonly timing: Timing,
   rng: random.Rng,
   // The conflicts in the latest row, counted up to the limit, and when they're forgotten.
-  conflicts: Int,
-  forget_at: MonotonicTime,
+  pub readonly conflicts: Int,
+  pub readonly forget_at: MonotonicTime,
 }
 
 pub fn Pacer.new(timing: Timing, take rng: random.Rng) -> Pacer {
