@@ -13,3 +13,13 @@
 5. A newcomer's probe never takes a name that my device holds, and is always answered.
 6. After two networks merge, each name ends up with one holder.
 7. A device that keeps meeting conflicts slows down, and doesn't flood the channel.
+
+## Other rules
+- Names are the same if they differ only in case, surrounding whitespace or the encoding of an accent.
+- A conflict over one name renames every name in its set, so that they go on matching.
+- A renamed set keeps its new names, even if the preferred ones become free.
+- A device that loses to a probe waits a second and tries the same names again. Only a holder's announcement makes it rename, and only that counts toward a slowdown.
+- A slowdown covers all of a device's probing, but not its defending. It ends after 15 s without a conflict: its own 5 s wait, and the 10 s of quiet that ends any row of conflicts.
+- If two claims on one device want a name, the one that's already after it keeps it, and the other takes an alternative.
+- A device broadcasts a goodbye whenever it stops holding a set. Other devices ignore it, so it's only for programs that list names.
+- Releasing a claim that holds nothing gives no broadcast and no event.
