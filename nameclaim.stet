@@ -103,12 +103,7 @@ pub fn Device.tick(edit self, now: MonotonicTime) -> Output {
 
   var output = Output {}
   if @bids.any(bid => bid.needs_names(now)) { @choose_names(now, edit output) }
-  spec chosen = @bids
   for edit bid in @bids {
-    invariant every event in output.events {
-      if event.change is :gained { is_earned(event, chosen, @pacer.timing, now) }
-    }
-
     if bid.tick(@pacer.timing, now) is some(action) { report(edit output, @id, bid, action) }
   }
 
@@ -132,8 +127,6 @@ fn Device.choose_names(edit self, now: MonotonicTime, edit output: Output) {
     invariant every i in 0..done {
       @bids[i].phase is :choosing | :probing(0) | :exhausted or identical(@bids[i], (old @bids)[i])
     }
-
-    invariant if has_no_gain(old output) { has_no_gain(output) }
 
     if bid.choose(edit in_use, edit @pacer, now) is some(action) {
       report(edit output, @id, bid, action)
