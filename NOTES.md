@@ -4,6 +4,7 @@
 - **Does a probe that loses the comparison contest a claim?** We say no. If it did, two simultaneous claimants would both back off, and there would be no winner.
 - **Is this meant to speak multicast DNS?** We say no. It borrows the ideas and the timing of RFC 6762, sections 8 and 9, but has its own messages.
 - **Is "kitchen" the same name as "Kitchen"?** We say yes, since a person couldn't tell them apart by ear.
+- **Does a slowdown hold back probes that are already scheduled?** We say no, since they're for names that nobody has disputed. It delays every round of probes that's scheduled while it lasts.
 
 ## Rules that must always hold
 1. My device never uses a name until all its probes for it have gone uncontested.
@@ -19,7 +20,8 @@
 - A conflict over one name renames every name in its set, so that they go on matching.
 - A renamed set keeps its new names, even if the preferred ones become free.
 - A device that loses to a probe waits a second and tries the same names again. Only a holder's announcement makes it rename, and only that counts toward a slowdown.
-- A slowdown covers all of a device's probing, but not its defending. It ends after 15 s without a conflict: its own 5 s wait, and the 10 s of quiet that ends any row of conflicts.
+- Each set that gives way to an announcement counts as one conflict, whether it was held or only probed for.
+- A slowdown covers all of a device's claims, but not its defending. Rejoining or releasing doesn't end it. It ends after 15 s without a conflict: its own 5 s wait, and the 10 s of quiet that ends any row of conflicts.
 - If two claims on one device want a name, the one that's already after it keeps it, and the other takes an alternative.
 - A device broadcasts a goodbye whenever it stops holding a set. Other devices ignore it, so it's only for programs that list names.
 - Releasing a claim that holds nothing gives no broadcast and no event.

@@ -1,6 +1,7 @@
 // A device whose every name is disputed.
 
 import nameclaim { Device, Timing, numbered }
+import random
 import ./helpers { at, exact, lines, message, new_device, run_until }
 
 // Answers each probe at once with an announcement, and returns the second of each.
@@ -66,4 +67,81 @@ test "a slowed device still defends its names at once" {
   _ = device.claim(["Kitchen"], numbered, at(1s))
   expect dispute_until(edit device, 1s).size == 15
   expect lines(device.hear(message("z", :probe, ["Hall"]), at(1s))) == ["announcement Hall"]
+}
+
+test "conflicts that cost a held name count toward a slowdown" {
+  var device = new_device(Timing { ..exact, conflict_limit: 3 })
+  kitchen = device.claim(["Kitchen"], numbered, at(0s))
+  for (second, next_probe) in [(1, 1), (2, 2), (3, 8)] {
+    _ = run_until(edit device, 1s * second)
+    names = device.held_names(kitchen) else panic("nobody objected")
+    _ = device.hear(message("z", :announcement, names), at(1s * second))
+    expect run_until(edit device, 1s * next_probe)
+      == ["{next_probe}000 probe Kitchen ({second + 1})"]
+  }
+}
+
+test "rejoining doesn't get a held set or a waiting one past a slowdown" {
+  var device = new_device()
+  _ = device.claim(["Hall"], numbered, at(0s))
+  _ = run_until(edit device, 1s)
+  _ = device.claim(["Kitchen"], numbered, at(1s))
+  _ = dispute_until(edit device, 1s)
+  expect lines(device.rejoin(at(2s))) == ["goodbye Hall", "lost Hall"]
+  expect run_until(edit device, 7s) == ["7000 probe Hall", "7000 probe Kitchen (16)"]
+}
+
+test "a row of conflicts goes on through a rejoin, and through a release and a new claim" {
+  var device = new_device(Timing { ..exact, conflict_limit: 2 })
+  kitchen = device.claim(["Kitchen"], numbered, at(0s))
+  _ = run_until(edit device, 0s)
+  _ = device.hear(message("a", :announcement, ["Kitchen"]), at(0s))
+  if each(true, false) {
+    _ = device.rejoin(at(0s))
+  } else {
+    _ = device.release(kitchen)
+    _ = device.claim(["Hall"], numbered, at(0s))
+  }
+
+  expect dispute_until(edit device, 10s) == [0, 5, 10]
+}
+
+test "probes that are already under way when a slowdown starts go on" {
+  var device = new_device()
+  _ = device.claim(["Hall"], numbered, at(0s))
+  _ = run_until(edit device, 0s)
+  _ = device.claim(["Kitchen"], numbered, at(0s))
+  expect dispute_until(edit device, 0s).size == 15
+  expect run_until(edit device, 500ms) == ["250 probe Hall", "500 probe Hall"]
+}
+
+type Restart = rejoined | renamed | deferred
+
+test "devices that start over together spread their probes, whether or not they're slowed" {
+  (restart, is_slowed) = (each(Restart.all), each(false, true))
+  least = (if is_slowed { 5s } else { 0s }) + if restart is :deferred { 1s } else { 0s }
+  var waits = List<Duration>()
+  for seed in 0..100 {
+    var device = Device("m", random.new(seed), Timing { conflict_limit: 3 })
+    kitchen = device.claim(["Kitchen"], numbered, at(0s))
+    _ = run_until(edit device, 2s)
+    if is_slowed {
+      hall = device.claim(["Hall"], numbered, at(2s))
+      expect dispute_until(edit device, 3s).size == 3
+      _ = device.release(hall)
+    }
+
+    expect device.held_names(kitchen) == ["Kitchen"]
+    _ = match restart {
+      :rejoined | :deferred => device.rejoin(at(3s))
+      :renamed => device.hear(message("z", :announcement, ["Kitchen"]), at(3s))
+    }
+
+    if restart is :deferred { _ = device.hear(message("z", :probe, ["Kitchen"]), at(3s)) }
+    expect lines(device.tick(at(3s))) == []
+    waits.push((device.next_tick() else panic("it has a claim")) - at(3s) - least)
+  }
+
+  expect waits.all(wait => 0s <= wait <= 250ms)
+  expect waits.any(wait => wait < 25ms) and waits.any(wait => wait > 225ms)
 }
