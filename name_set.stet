@@ -5,13 +5,13 @@ import unicode
 // The names are kept as they were typed, and compared by their keys, which ignore case, surrounding
 // whitespace and the way that an accent is encoded.
 pub type NameSet { pub readonly names: List<Text>, pub readonly keys: Set<Text> }
+  claim every name in @names { @keys.has(unicode.name_key(name)) }
+  claim every key in @keys {
+    any name in @names { unicode.name_key(name) == key }
+  }
 
 pub fn NameSet.new(take names: List<Text>) -> NameSet {
   claim result.names == old names
-  claim every name in result.names { result.keys.has(unicode.name_key(name)) }
-  claim every key in result.keys {
-    any name in result.names { unicode.name_key(name) == key }
-  }
 
   keys = Set.of(names.map(name => unicode.name_key(name)))
   NameSet { names, keys }

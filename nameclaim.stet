@@ -15,6 +15,7 @@ import ./messages
 import ./name_set { NameSet }
 import ./output as outputs { report }
 import ./pacer { Pacer }
+import ./rules
 import ./timing as timings
 
 pub type Change = outputs.Change
@@ -57,17 +58,20 @@ pub fn Device.hear(edit self, message: Message, now: MonotonicTime) -> Output {
   // An echo changes nothing.
   claim if message.sender == @id { identical(self, old self) and result == Output {} }
 
-  claim @bids.size == old @bids.size
-  claim every i, before in old @bids {
-    is_fair_outcome(before, @bids[i], @id, message, before.set.overlaps(NameSet(message.names)))
+  spec before = old @bids
+
+  // The bids that meet a stronger rival give way, and the rest are untouched.
+  claim @bids.size == before.size
+  claim every i, bid in before {
+    rules.is_fair_outcome(bid, @bids[i], @id, message, old @pacer, now)
   }
 
-  // A probe for a held name is always answered, with the whole set.
-  claim every before in old @bids {
-    if is_challenge(before, @id, message, before.set.overlaps(NameSet(message.names))) {
-      announces(result, @id, before)
-    }
-  }
+  // A challenge to a held set is always answered, and the caller is told of each set that's lost.
+  claim result.broadcasts == before.flat_map(bid => rules.answers(bid, @id, message))
+  claim result.events == before.flat_map(bid => rules.losses(bid, @id, message))
+
+  // Each set that gives way to a holder is a conflict, whether or not it was held.
+  claim rules.has_counted(old @pacer, @pacer, rules.conflicts(before, @id, message), now)
 
   var output = Output {}
   if message.sender == @id or message.kind is :goodbye { return output }
@@ -75,16 +79,19 @@ pub fn Device.hear(edit self, message: Message, now: MonotonicTime) -> Output {
   rival = Contender { device: message.sender, is_holder: message.kind is :announcement }
   names = NameSet(message.names)
   for done, edit bid in @bids {
-    invariant every i in 0..done {
-      is_fair_outcome((old @bids)[i], @bids[i], @id, message, (old @bids)[i].set.overlaps(names))
-    }
+    spec seen = before[..done]
 
     invariant every i in 0..done {
-      if is_challenge((old @bids)[i], @id, message, (old @bids)[i].set.overlaps(names)) {
-        announces(output, @id, (old @bids)[i])
-      }
+      rules.is_fair_outcome(before[i], @bids[i], @id, message, old @pacer, now)
     }
 
+    invariant output.broadcasts == seen.flat_map(each => rules.answers(each, @id, message))
+    invariant output.events == seen.flat_map(each => rules.losses(each, @id, message))
+    invariant rules.has_counted(old @pacer, @pacer, rules.conflicts(seen, @id, message), now)
+
+    prove identical(bid, before[done])
+    prove bid.set.overlaps(names) == rules.share_a_name(bid.set.names, message.names)
+    prove identical(before[..done + 1], seen + [bid])
     if bid.meet(@id, rival, names, edit @pacer, now) is some(action) {
       report(edit output, @id, bid, action)
     }
@@ -172,38 +179,6 @@ pub fn Device.held_names(self, claim_id: ClaimId) -> List<Text>? {
 
   bid = try @bids.first_where(each => each.id == claim_id and each.is_held())
   bid.set.names
-}
-
-// What hearing a message may do to one of a device's bids.
-spec fn is_fair_outcome(
-  before: Bid,
-  after: Bid,
-  device: DeviceId,
-  heard: Message,
-  overlaps: Bool,
-) -> Bool {
-  is_conflict = before.is_active() and overlaps and heard.sender != device
-  gives_way = match heard.kind {
-    :probe => not before.is_held() and heard.sender > device
-    :announcement => not before.is_held() or heard.sender > device
-    :goodbye => false
-  }
-
-  if is_conflict and gives_way {
-    after.phase is :choosing | :probing(0)
-  } else {
-    identical(after, before)
-  }
-}
-
-spec fn is_challenge(bid: Bid, device: DeviceId, heard: Message, overlaps: Bool) -> Bool {
-  bid.is_held() and overlaps and heard.kind is :probe and heard.sender != device
-}
-
-spec fn announces(output: Output, device: DeviceId, bid: Bid) -> Bool {
-  any sent in output.broadcasts {
-    sent.sender == device and sent.kind is :announcement and sent.names == bid.set.names
-  }
 }
 
 spec fn has_no_gain(output: Output) -> Bool {

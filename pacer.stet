@@ -11,6 +11,7 @@ pub type Pacer {
   pub readonly conflicts: Int,
   pub readonly forget_at: MonotonicTime,
 }
+  claim 0 <= @conflicts <= @timing.conflict_limit
 
 pub fn Pacer.new(timing: Timing, take rng: random.Rng) -> Pacer {
   Pacer { timing, rng, conflicts: 0, forget_at: MonotonicTime.distant_past() }

@@ -37,6 +37,21 @@ test "a stronger probe starts the count again, and a rival that goes away costs 
   ]
 }
 
+test "a device that hasn't sent a probe yet gives way to a stronger rival, and only to that" {
+  (sender, kind, first_probe) = each(
+    ("a", Kind.probe, "5000 probe Kitchen"),
+    ("z", Kind.probe, "6000 probe Kitchen"),
+    ("a", Kind.announcement, "5000 probe Kitchen (2)"),
+  )
+
+  var device = new_device()
+  _ = device.claim(["Kitchen"], numbered, at(0s))
+  _ = run_until(edit device, 5s)
+  _ = device.rejoin(at(5s))
+  expect lines(device.hear(message(sender, kind, ["Kitchen"]), at(5s))) == []
+  expect run_until(edit device, 6s).first() == first_probe
+}
+
 test "a weaker probe, an echo, a goodbye and other names don't delay a claim" {
   var device = new_device()
   _ = device.claim(["Kitchen"], numbered, at(0s))

@@ -1,0 +1,112 @@
+// The words that Device's claims are written in. They read fields and call none of the package's
+// code, so that a slip in that code can't change what's claimed of it.
+
+import unicode
+import ./bid { Bid }
+import ./messages { DeviceId, Kind, Message }
+import ./output { Change, Event }
+import ./pacer { Pacer }
+
+pub spec fn share_a_name(ours: [Text], theirs: [Text]) -> Bool {
+  any one in ours {
+    any other in theirs { unicode.name_key(one) == unicode.name_key(other) }
+  }
+}
+
+pub spec fn message_for(bid: Bid, sender: DeviceId, kind: Kind) -> Message {
+  Message { sender, kind, names: bid.set.names }
+}
+
+pub spec fn event_for(bid: Bid, change: Change) -> Event {
+  Event { claim_id: bid.id, change, names: bid.set.names }
+}
+
+// Whether two bids are for the same claim, and have got to the same names.
+pub spec fn keeps_names(before: Bid, after: Bid) -> Bool {
+  after.id == before.id
+    and identical(after.set, before.set)
+    and identical(after.alternatives, before.alternatives)
+}
+
+// Slowing down
+
+// The least that a round of probes has to wait, if it's scheduled now.
+pub spec fn enforced_wait(pacer: Pacer, now: MonotonicTime) -> Duration {
+  is_slowed = pacer.conflicts >= pacer.timing.conflict_limit and now < pacer.forget_at
+  if is_slowed { pacer.timing.slowdown } else { 0s }
+}
+
+// Whether the pacer has added this many conflicts to its row, and forgotten none early.
+pub spec fn has_counted(before: Pacer, after: Pacer, count: Int, now: MonotonicTime) -> Bool {
+  timing = before.timing
+  if after.timing != timing { return false }
+  if count == 0 {
+    return after.conflicts == before.conflicts and after.forget_at == before.forget_at
+  }
+
+  // At the clock's very last reading, there's no later time to remember a conflict until.
+  if now == MonotonicTime.distant_future() { return after.conflicts >= 1 }
+
+  row = count + if now < before.forget_at { before.conflicts } else { 0 }
+  wait = if row >= timing.conflict_limit { timing.slowdown } else { 0s }
+  after.conflicts == min(row, timing.conflict_limit)
+    and after.forget_at == now + wait + timing.quiet_period
+}
+
+// Hearing a message
+
+// Whether another device wants or holds one of the bid's names.
+pub spec fn is_challenged(bid: Bid, device: DeviceId, heard: Message) -> Bool {
+  heard.sender != device
+    and heard.kind is :probe | :announcement
+    and share_a_name(bid.set.names, heard.names)
+}
+
+pub spec fn gives_way(bid: Bid, device: DeviceId, heard: Message) -> Bool {
+  is_challenged(bid, device, heard) and match bid.phase {
+    :probing(_) => heard.kind is :announcement or heard.sender > device
+    :holding(_) => heard.kind is :announcement and heard.sender > device
+    :choosing | :exhausted => false
+  }
+}
+
+// A bid that gives way to a holder looks for other names. One that gives way to a probe starts its
+// count again after a wait, even if it hasn't sent a probe yet.
+pub spec fn is_fair_outcome(
+  before: Bid,
+  after: Bid,
+  device: DeviceId,
+  heard: Message,
+  pacer: Pacer,
+  now: MonotonicTime,
+) -> Bool {
+  if not gives_way(before, device, heard) { return identical(after, before) }
+
+  keeps_names(before, after)
+    and if heard.kind is :announcement {
+      after.phase is :choosing and after.due == now
+    } else {
+      earliest = now + pacer.timing.deferral + enforced_wait(pacer, now)
+      after.phase is :probing(0)
+        and max(before.due, earliest)
+          <= after.due
+          <= max(before.due, earliest + pacer.timing.max_jitter)
+    }
+}
+
+pub spec fn answers(bid: Bid, device: DeviceId, heard: Message) -> [Message] {
+  if bid.phase is not :holding(_) or not is_challenged(bid, device, heard) { return [] }
+  [message_for(bid, device, if gives_way(bid, device, heard) { :goodbye } else { :announcement })]
+}
+
+pub spec fn losses(bid: Bid, device: DeviceId, heard: Message) -> [Event] {
+  if bid.phase is :holding(_) and gives_way(bid, device, heard) {
+    [event_for(bid, :lost)]
+  } else {
+    []
+  }
+}
+
+pub spec fn conflicts(bids: [Bid], device: DeviceId, heard: Message) -> Int {
+  bids.count(bid => heard.kind is :announcement and gives_way(bid, device, heard))
+}
