@@ -32,9 +32,19 @@ pub type Timing = timings.Timing
 pub fn numbered(name: Str, attempt: Int) -> Text? { "{name} ({attempt})" }
 
 pub type Device { pub readonly id: DeviceId, pacer: Pacer, bids: List<Bid>, claims_made: Int }
+  // No two claims ever get the same id.
+  claim every bid in @bids { Int(bid.id) < @claims_made }
+  claim rules.ids_differ(@bids)
+
+  // Only a message adds to the conflicts, and only time makes a device forget them.
+  claim every pub method except [hear] { rules.keeps_conflicts(old @pacer, @pacer) }
+  claim every pub method { @id == old @id and @claims_made >= old @claims_made }
 
 // The generator only spreads probes out in time, so it needn't be secret.
 pub fn Device.new(take id: DeviceId, take rng: random.Rng, timing: Timing = Timing {}) -> Device {
+  claim result.id == old id and result.pacer.timing == timing
+  claim result.bids.is_empty() and result.pacer.conflicts == 0
+
   Device { id, pacer: Pacer(timing, rng), bids: [], claims_made: 0 }
 }
 
@@ -46,6 +56,11 @@ pub fn Device.claim(
   now: MonotonicTime,
 ) -> ClaimId {
   require not preferred.is_empty()
+
+  // It adds a bid that has made no progress, under a new id, and leaves the others alone.
+  claim Int(result) == old @claims_made
+  claim @bids.size == old @bids.size + 1 and identical(@bids[..old @bids.size], old @bids)
+  claim rules.is_new(@bids[old @bids.size], result, preferred, now)
 
   id = ClaimId(@claims_made)
   @claims_made += 1
@@ -145,6 +160,13 @@ fn Device.choose_names(edit self, now: MonotonicTime, edit output: Output) {
 
 // Ends a claim. If it holds no names, or has already ended, there's nothing to report.
 pub fn Device.release(edit self, claim_id: ClaimId) -> Output {
+  spec held = (old @bids).filter(bid => bid.id == claim_id and bid.phase is :holding(_))
+
+  // Only this claim ends, and if it held its names then the channel and the caller are told.
+  claim identical(@bids, (old @bids).filter(bid => bid.id != claim_id))
+  claim result.broadcasts == held.map(bid => rules.message_for(bid, @id, :goodbye))
+  claim result.events == held.map(bid => rules.event_for(bid, :released))
+
   var output = Output {}
   index = @bids.find_where(each => each.id == claim_id) else return output
   bid = @bids.remove(index)
@@ -156,6 +178,16 @@ pub fn Device.release(edit self, claim_id: ClaimId) -> Output {
 // its link was down. It loses its names and probes for them as a newcomer, so that it doesn't take
 // one from a device that's using it.
 pub fn Device.rejoin(edit self, now: MonotonicTime) -> Output {
+  spec held = (old @bids).filter(bid => bid.phase is :holding(_))
+
+  // No earlier probe counts, and the new ones wait out any slowdown.
+  claim @bids.size == old @bids.size
+  claim every i, bid in old @bids { rules.has_started_over(bid, @bids[i], old @pacer, now) }
+
+  // The channel and the caller are told of each set that was held.
+  claim result.broadcasts == held.map(bid => rules.message_for(bid, @id, :goodbye))
+  claim result.events == held.map(bid => rules.event_for(bid, :lost))
+
   var output = Output {}
   for edit bid in @bids {
     if bid.reprobe(edit @pacer, now) is some(action) { report(edit output, @id, bid, action) }

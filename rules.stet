@@ -2,7 +2,7 @@
 // code, so that a slip in that code can't change what's claimed of it.
 
 import unicode
-import ./bid { Bid }
+import ./bid { Bid, ClaimId }
 import ./messages { DeviceId, Kind, Message }
 import ./output { Change, Event }
 import ./pacer { Pacer }
@@ -28,6 +28,12 @@ pub spec fn keeps_names(before: Bid, after: Bid) -> Bool {
     and identical(after.alternatives, before.alternatives)
 }
 
+pub spec fn ids_differ(bids: [Bid]) -> Bool {
+  every i in 0..bids.size {
+    every j in 0..i { bids[i].id != bids[j].id }
+  }
+}
+
 // Slowing down
 
 // The least that a round of probes has to wait, if it's scheduled now.
@@ -36,13 +42,17 @@ pub spec fn enforced_wait(pacer: Pacer, now: MonotonicTime) -> Duration {
   if is_slowed { pacer.timing.slowdown } else { 0s }
 }
 
+pub spec fn keeps_conflicts(before: Pacer, after: Pacer) -> Bool {
+  after.timing == before.timing
+    and after.conflicts == before.conflicts
+    and after.forget_at == before.forget_at
+}
+
 // Whether the pacer has added this many conflicts to its row, and forgotten none early.
 pub spec fn has_counted(before: Pacer, after: Pacer, count: Int, now: MonotonicTime) -> Bool {
   timing = before.timing
   if after.timing != timing { return false }
-  if count == 0 {
-    return after.conflicts == before.conflicts and after.forget_at == before.forget_at
-  }
+  if count == 0 { return keeps_conflicts(before, after) }
 
   // At the clock's very last reading, there's no later time to remember a conflict until.
   if now == MonotonicTime.distant_future() { return after.conflicts >= 1 }
@@ -51,6 +61,37 @@ pub spec fn has_counted(before: Pacer, after: Pacer, count: Int, now: MonotonicT
   wait = if row >= timing.conflict_limit { timing.slowdown } else { 0s }
   after.conflicts == min(row, timing.conflict_limit)
     and after.forget_at == now + wait + timing.quiet_period
+}
+
+// Whether a bid is about to send the first of its probes, at the given time plus any slowdown and
+// some jitter. It doesn't cut short a wait that it already has to keep.
+pub spec fn is_scheduled(
+  bid: Bid,
+  start: MonotonicTime,
+  not_before: MonotonicTime,
+  pacer: Pacer,
+  now: MonotonicTime,
+) -> Bool {
+  earliest = start + enforced_wait(pacer, now)
+  latest = earliest + pacer.timing.max_jitter
+  bid.phase is :probing(0) and max(not_before, earliest) <= bid.due <= max(not_before, latest)
+}
+
+// Claiming and rejoining
+
+pub spec fn is_new(bid: Bid, id: ClaimId, preferred: [Text], now: MonotonicTime) -> Bool {
+  bid.id == id
+    and bid.alternatives.preferred == preferred
+    and bid.phase is :choosing
+    and bid.due == now
+}
+
+pub spec fn has_started_over(before: Bid, after: Bid, pacer: Pacer, now: MonotonicTime) -> Bool {
+  match before.phase {
+    :probing(_) => keeps_names(before, after) and is_scheduled(after, now, before.due, pacer, now)
+    :holding(_) => keeps_names(before, after) and is_scheduled(after, now, now, pacer, now)
+    :choosing | :exhausted => identical(after, before)
+  }
 }
 
 // Hearing a message
@@ -81,17 +122,9 @@ pub spec fn is_fair_outcome(
   now: MonotonicTime,
 ) -> Bool {
   if not gives_way(before, device, heard) { return identical(after, before) }
-
-  keeps_names(before, after)
-    and if heard.kind is :announcement {
-      after.phase is :choosing and after.due == now
-    } else {
-      earliest = now + pacer.timing.deferral + enforced_wait(pacer, now)
-      after.phase is :probing(0)
-        and max(before.due, earliest)
-          <= after.due
-          <= max(before.due, earliest + pacer.timing.max_jitter)
-    }
+  if not keeps_names(before, after) { return false }
+  if heard.kind is :announcement { return after.phase is :choosing and after.due == now }
+  is_scheduled(after, now + pacer.timing.deferral, before.due, pacer, now)
 }
 
 pub spec fn answers(bid: Bid, device: DeviceId, heard: Message) -> [Message] {
