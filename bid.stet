@@ -29,6 +29,7 @@ pub type Bid {
 }
   // Renaming never leaves a name out.
   claim @set.names.size == @alternatives.preferred.size
+  claim if @phase is :probing(sent) { sent >= 0 }
 
 pub fn Bid.new(id: ClaimId, take alternatives: Alternatives, now: MonotonicTime) -> Bid {
   set = NameSet(alternatives.preferred)

@@ -36,6 +36,9 @@ pub type Device { pub readonly id: DeviceId, pacer: Pacer, bids: List<Bid>, clai
   claim every bid in @bids { Int(bid.id) < @claims_made }
   claim rules.ids_differ(@bids)
 
+  // A claim that has given up doesn't linger.
+  claim every bid in @bids { bid.phase is not :exhausted }
+
   // Only a message adds to the conflicts, and only time makes a device forget them.
   claim every pub method except [hear] { rules.keeps_conflicts(old @pacer, @pacer) }
   claim every pub method { @id == old @id and @claims_made >= old @claims_made }
@@ -107,9 +110,13 @@ pub fn Device.hear(edit self, message: Message, now: MonotonicTime) -> Output {
     prove identical(bid, before[done])
     prove bid.set.overlaps(names) == rules.share_a_name(bid.set.names, message.names)
     prove identical(before[..done + 1], seen + [bid])
+    spec earlier = output
     if bid.meet(@id, rival, names, edit @pacer, now) is some(action) {
       report(edit output, @id, bid, action)
     }
+
+    prove output.broadcasts == earlier.broadcasts + rules.answers(before[done], @id, message)
+    prove output.events == earlier.events + rules.losses(before[done], @id, message)
   }
 
   output
@@ -118,27 +125,73 @@ pub fn Device.hear(edit self, message: Message, now: MonotonicTime) -> Output {
 // Does whatever has come due. It's harmless to call this early or late, but first pass every
 // message that has arrived to hear, since silence is taken for consent.
 pub fn Device.tick(edit self, now: MonotonicTime) -> Output {
-  // What's reported as gained is a whole set, whose probes were complete.
+  spec before = old @bids
+  spec timing = old @pacer.timing
+
+  // Each bid that's due takes one step, and a claim only ends if it says that it gave up.
+  claim every bid in @bids {
+    any was in before { rules.has_ticked(was, bid, old @pacer, now) }
+  }
+
+  claim every was in before {
+    rules.has_claim(@bids, was.id) != rules.has_given_up(result.events, was.id)
+  }
+
+  // Each probe that's counted is broadcast with its whole set, and so is each announcement.
+  claim result.broadcasts == rules.sent_for(@bids, before, @id, now)
+
+  // A set is reported as gained, whole and once, just when its probes and waits are complete.
+  claim result.events.filter(event => event.change is :gained) == rules.gains(before, timing, now)
   claim every event in result.events {
-    if event.change is :gained { is_earned(event, old @bids, old @pacer.timing, now) }
+    event.change is :gained or rules.is_giving_up(event, before, now)
   }
 
   var output = Output {}
   if @bids.any(bid => bid.needs_names(now)) { @choose_names(now, edit output) }
-  for edit bid in @bids {
+
+  spec chosen = @bids
+  spec given_up = output.events
+  prove every bid in chosen {
+    any was in before { rules.has_chosen(was, bid, old @pacer, now) }
+  }
+
+  prove rules.gains(chosen, timing, now) == rules.gains(before, timing, now)
+  for done, edit bid in @bids {
+    invariant every i in 0..done { rules.has_stepped(chosen[i], @bids[i], timing, now) }
+    invariant output.broadcasts == rules.sent_for(@bids[..done], before, @id, now)
+    invariant output.events == given_up + rules.gains(chosen[..done], timing, now)
+
+    spec earlier = @bids[..done]
+    prove rules.was_due(bid.id, before, now) or now < bid.due
+    prove if now < bid.due and bid.phase is not :probing(0) | :choosing {
+      not rules.was_due(bid.id, before, now)
+    }
+
     if bid.tick(@pacer.timing, now) is some(action) { report(edit output, @id, bid, action) }
+    prove identical(@bids[..done + 1], earlier + [bid])
   }
 
   output
 }
 
 fn Device.choose_names(edit self, now: MonotonicTime, edit output: Output) {
-  claim @pacer.timing == old @pacer.timing
+  proved require output.broadcasts.is_empty() and output.events.is_empty()
+
+  spec before = old @bids
+
+  claim @id == old @id and @claims_made == old @claims_made
+  claim rules.keeps_conflicts(old @pacer, @pacer)
   claim every bid in @bids {
-    bid.phase is :choosing | :probing(0) or any before in old @bids { identical(bid, before) }
+    any was in before { rules.has_chosen(was, bid, old @pacer, now) }
   }
 
-  claim if has_no_gain(old output) { has_no_gain(output) }
+  claim every was in before {
+    rules.has_claim(@bids, was.id) != rules.has_given_up(output.events, was.id)
+  }
+
+  claim output.broadcasts.is_empty()
+  claim every event in output.events { rules.is_giving_up(event, before, now) }
+  claim rules.gains(@bids, @pacer.timing, now) == rules.gains(before, @pacer.timing, now)
 
   var in_use = Set<Text>()
   for bid in @bids {
@@ -146,8 +199,12 @@ fn Device.choose_names(edit self, now: MonotonicTime, edit output: Output) {
   }
 
   for done, edit bid in @bids {
-    invariant every i in 0..done {
-      @bids[i].phase is :choosing | :probing(0) | :exhausted or identical(@bids[i], (old @bids)[i])
+    invariant rules.keeps_conflicts(old @pacer, @pacer)
+    invariant every i in 0..done { rules.has_chosen(before[i], @bids[i], old @pacer, now) }
+    invariant output.broadcasts.is_empty()
+    invariant every event in output.events { rules.is_giving_up(event, before, now) }
+    invariant every i, was in before {
+      rules.has_given_up(output.events, was.id) == (i < done and @bids[i].phase is :exhausted)
     }
 
     if bid.choose(edit in_use, edit @pacer, now) is some(action) {
@@ -155,6 +212,7 @@ fn Device.choose_names(edit self, now: MonotonicTime, edit output: Output) {
     }
   }
 
+  proof rules.gains_are_kept(before, @bids, @pacer.timing, now)
   @bids.retain(bid => bid.phase is not :exhausted)
 }
 
@@ -198,7 +256,14 @@ pub fn Device.rejoin(edit self, now: MonotonicTime) -> Output {
 
 // When to call tick next, or none if the device has no claims. Any call that edits it may change
 // this.
-pub fn Device.next_tick(self) -> MonotonicTime? { @bids.min_by(bid => bid.due)?.due }
+pub fn Device.next_tick(self) -> MonotonicTime? {
+  claim (result is none) == @bids.is_empty()
+  claim if result is some(due) {
+    @bids.all(bid => due <= bid.due) and @bids.any(bid => due == bid.due)
+  }
+
+  @bids.min_by(bid => bid.due)?.due
+}
 
 // The names that a claim may use right now, or none if it has none.
 pub fn Device.held_names(self, claim_id: ClaimId) -> List<Text>? {
@@ -211,18 +276,4 @@ pub fn Device.held_names(self, claim_id: ClaimId) -> List<Text>? {
 
   bid = try @bids.first_where(each => each.id == claim_id and each.is_held())
   bid.set.names
-}
-
-spec fn has_no_gain(output: Output) -> Bool {
-  every event in output.events { event.change is not :gained }
-}
-
-spec fn is_earned(event: Event, before: [Bid], timing: Timing, now: MonotonicTime) -> Bool {
-  any bid in before {
-    bid.id == event.claim_id
-      and bid.set.names == event.names
-      and now >= bid.due
-      and bid.phase is :probing(sent)
-      and sent >= timing.probe_count
-  }
 }

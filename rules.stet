@@ -6,8 +6,11 @@ import ./bid { Bid, ClaimId }
 import ./messages { DeviceId, Kind, Message }
 import ./output { Change, Event }
 import ./pacer { Pacer }
+import ./timing { Timing }
 
 pub spec fn share_a_name(ours: [Text], theirs: [Text]) -> Bool {
+  opaque
+
   any one in ours {
     any other in theirs { unicode.name_key(one) == unicode.name_key(other) }
   }
@@ -19,6 +22,10 @@ pub spec fn message_for(bid: Bid, sender: DeviceId, kind: Kind) -> Message {
 
 pub spec fn event_for(bid: Bid, change: Change) -> Event {
   Event { claim_id: bid.id, change, names: bid.set.names }
+}
+
+pub spec fn is_same_claim(before: Bid, after: Bid) -> Bool {
+  after.id == before.id and after.alternatives.preferred == before.alternatives.preferred
 }
 
 // Whether two bids are for the same claim, and have got to the same names.
@@ -142,4 +149,102 @@ pub spec fn losses(bid: Bid, device: DeviceId, heard: Message) -> [Event] {
 
 pub spec fn conflicts(bids: [Bid], device: DeviceId, heard: Message) -> Int {
   bids.count(bid => heard.kind is :announcement and gives_way(bid, device, heard))
+}
+
+// Ticking
+
+// A bid that needs names may find some, and send its first probe in the same tick if it has no wait
+// to keep. Any other bid takes its next step.
+pub spec fn has_ticked(before: Bid, after: Bid, pacer: Pacer, now: MonotonicTime) -> Bool {
+  if not needs_names(before, now) { return has_stepped(before, after, pacer.timing, now) }
+  if after.phase is not :probing(1) { return has_chosen(before, after, pacer, now) }
+
+  is_same_claim(before, after)
+    and enforced_wait(pacer, now) == 0s
+    and after.due == now + pacer.timing.probe_interval
+}
+
+pub spec fn needs_names(bid: Bid, now: MonotonicTime) -> Bool {
+  bid.phase is :choosing and now >= bid.due
+}
+
+pub spec fn has_chosen(before: Bid, after: Bid, pacer: Pacer, now: MonotonicTime) -> Bool {
+  if not needs_names(before, now) { return identical(after, before) }
+  if not is_same_claim(before, after) { return false }
+
+  match after.phase {
+    :choosing => after.due == now + pacer.timing.slowdown
+    :probing(_) => is_scheduled(after, now, now, pacer, now)
+    :holding(_) => false
+    :exhausted => true
+  }
+}
+
+pub spec fn has_stepped(before: Bid, after: Bid, timing: Timing, now: MonotonicTime) -> Bool {
+  if now < before.due or before.phase is :choosing | :exhausted { return identical(after, before) }
+  if not keeps_names(before, after) { return false }
+
+  if before.phase is :probing(sent) and sent < timing.probe_count {
+    after.phase is :probing(next) and next == sent + 1 and after.due == now + timing.probe_interval
+  } else {
+    after.phase is :holding(_) and after.due <= now + timing.max_announce_interval
+  }
+}
+
+pub spec fn has_claim(bids: [Bid], id: ClaimId) -> Bool {
+  any bid in bids { bid.id == id }
+}
+
+pub spec fn has_given_up(events: [Event], id: ClaimId) -> Bool {
+  any event in events { event.claim_id == id and event.change is :gave_up }
+}
+
+pub spec fn is_giving_up(event: Event, before: [Bid], now: MonotonicTime) -> Bool {
+  event.change is :gave_up and before.any(bid => bid.id == event.claim_id and needs_names(bid, now))
+}
+
+// What a tick has to broadcast, judged by where it has left the bids that were due.
+pub spec fn sent_for(
+  after: [Bid],
+  before: [Bid],
+  device: DeviceId,
+  now: MonotonicTime,
+) -> [Message] {
+  after.flat_map(bid => if was_due(bid.id, before, now) { latest_message(bid, device) } else { [] })
+}
+
+pub spec fn was_due(id: ClaimId, before: [Bid], now: MonotonicTime) -> Bool {
+  any bid in before { bid.id == id and now >= bid.due }
+}
+
+pub spec fn latest_message(bid: Bid, device: DeviceId) -> [Message] {
+  match bid.phase {
+    :probing(0) | :choosing | :exhausted => []
+    :probing(_) => [message_for(bid, device, :probe)]
+    :holding(_) => [message_for(bid, device, :announcement)]
+  }
+}
+
+pub spec fn has_earned(bid: Bid, timing: Timing, now: MonotonicTime) -> Bool {
+  bid.phase is :probing(sent) and sent >= timing.probe_count and now >= bid.due
+}
+
+pub spec fn gains(bids: [Bid], timing: Timing, now: MonotonicTime) -> [Event] {
+  bids.flat_map(bid => if has_earned(bid, timing, now) { [event_for(bid, :gained)] } else { [] })
+}
+
+// Choosing names, and dropping the bids that found none, neither adds a gain nor takes one away.
+pub proof fn gains_are_kept(before: [Bid], after: [Bid], timing: Timing, now: MonotonicTime) {
+  require after.size == before.size
+  require every i, was in before {
+    identical(after[i], was)
+      or not (has_earned(was, timing, now) or has_earned(after[i], timing, now))
+  }
+
+  claim gains(after.filter(bid => bid.phase is not :exhausted), timing, now)
+    == gains(before, timing, now)
+
+  if before.size > 0 {
+    gains_are_kept(before[..before.size - 1], after[..after.size - 1], timing, now)
+  }
 }
