@@ -51,6 +51,11 @@ pub fn Bid.choose(
   edit pacer: Pacer,
   now: MonotonicTime,
 ) -> Action? {
+  claim every key in old in_use { in_use.has(key) }
+  claim if @is_active() and not (old self).is_active() {
+    every key in @set.keys { in_use.has(key) and not (old in_use).has(key) }
+  }
+
   if not @needs_names(now) { return none }
 
   // A rename function may offer the same name forever, so the search stops once it has had enough

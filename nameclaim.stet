@@ -36,6 +36,9 @@ pub type Device { pub readonly id: DeviceId, pacer: Pacer, bids: List<Bid>, clai
   claim every bid in @bids { Int(bid.id) < @claims_made }
   claim rules.ids_differ(@bids)
 
+  // A device ignores its own probes, so its claims mustn't compete for a name.
+  claim rules.names_differ(@bids)
+
   // A claim that has given up doesn't linger.
   claim every bid in @bids { bid.phase is not :exhausted }
 
@@ -194,13 +197,17 @@ fn Device.choose_names(edit self, now: MonotonicTime, edit output: Output) {
   claim rules.gains(@bids, @pacer.timing, now) == rules.gains(before, @pacer.timing, now)
 
   var in_use = Set<Text>()
-  for bid in @bids {
+  for done, bid in @bids {
+    invariant every i in 0..done { rules.is_in_use(@bids[i], in_use) }
+
     if bid.is_active() { in_use.add_all(bid.set.keys) }
   }
 
   for done, edit bid in @bids {
     invariant rules.keeps_conflicts(old @pacer, @pacer)
     invariant every i in 0..done { rules.has_chosen(before[i], @bids[i], old @pacer, now) }
+    invariant every each in @bids { rules.is_in_use(each, in_use) }
+    invariant rules.names_differ(@bids)
     invariant output.broadcasts.is_empty()
     invariant every event in output.events { rules.is_giving_up(event, before, now) }
     invariant every i, was in before {

@@ -41,6 +41,27 @@ pub spec fn ids_differ(bids: [Bid]) -> Bool {
   }
 }
 
+pub spec fn is_active(bid: Bid) -> Bool { bid.phase is :probing(_) | :holding(_) }
+
+// Whether each name is probed for or held by one bid at most.
+pub spec fn names_differ(bids: [Bid]) -> Bool {
+  every i in 0..bids.size {
+    every j in 0..bids.size {
+      if i != j and is_active(bids[i]) and is_active(bids[j]) {
+        not share_a_name(bids[i].set.names, bids[j].set.names)
+      }
+    }
+  }
+}
+
+pub spec fn is_in_use(bid: Bid, in_use: Set<Text>) -> Bool {
+  if is_active(bid) {
+    every key in bid.set.keys { in_use.has(key) }
+  } else {
+    true
+  }
+}
+
 // Slowing down
 
 // The least that a round of probes has to wait, if it's scheduled now.
