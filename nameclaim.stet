@@ -31,7 +31,12 @@ pub type Timing = timings.Timing
 // The usual way to rename: "Kitchen (2)", "Kitchen (3)" and so on.
 pub fn numbered(name: Str, attempt: Int) -> Text? { "{name} ({attempt})" }
 
-pub type Device { pub readonly id: DeviceId, pacer: Pacer, bids: List<Bid>, claims_made: Int }
+pub type Device {
+  pub readonly id: DeviceId,
+  internal readonly pacer: Pacer,
+  internal readonly bids: List<Bid>,
+  claims_made: Int,
+}
   // No two claims ever get the same id.
   claim every bid in @bids { Int(bid.id) < @claims_made }
   claim rules.ids_differ(@bids)
