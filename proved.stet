@@ -4,10 +4,10 @@ import random
 import ./alternatives { Alternatives, Rename }
 import ./bid { Bid, ClaimId }
 import ./contest { Contender }
-import ./messages { DeviceId, Message }
+import ./messages { DeviceId, Kind, Message }
 import ./name_set { NameSet }
 import ./nameclaim { Device }
-import ./output { Output }
+import ./output { Event, Output }
 import ./pacer { Pacer }
 import ./rules
 import ./timing { Timing }
@@ -147,6 +147,132 @@ fn is_contest(call: Call, id: DeviceId, names: [Text]) -> Bool {
   is_stronger and NameSet(names).overlaps(NameSet(heard.names))
 }
 
+// A caller that uses a set from gained until lost or released is using just what the device holds.
+pub fn events_say_what_a_claim_holds(
+  edit device: Device,
+  claim_id: ClaimId,
+  call: Call,
+  now: MonotonicTime,
+) -> Bool {
+  claim result
+
+  had = device.held_names(claim_id)
+  spec before = device.bids
+  spec timing = device.pacer.timing
+  output = perform(edit device, call, now)
+  has = device.held_names(claim_id)
+  spec after = device.bids
+  spec events = output.events
+  prove if call is :tick {
+    every event in events {
+      if event.change is :gained {
+        any gain in rules.gains(before, timing, now) { gain == event }
+      }
+    }
+  }
+
+  prove if call is :tick {
+    every event in events {
+      if event.change is :gained {
+        any was in before {
+          rules.has_earned(was, timing, now) and event == rules.event_for(was, :gained)
+        }
+      }
+    }
+  }
+
+  prove if call is :tick {
+    every was in before {
+      if rules.has_earned(was, timing, now) {
+        any gain in rules.gains(before, timing, now) { gain.claim_id == was.id }
+      }
+    }
+  }
+
+  prove if call is :tick {
+    every was in before {
+      if rules.has_earned(was, timing, now) { mentions(events, was.id) }
+    }
+  }
+
+  prove if call is :tick {
+    every was in before {
+      if was.phase is not :choosing { rules.has_claim(after, was.id) }
+    }
+  }
+
+  prove if call is :tick {
+    every was in before {
+      if rules.has_earned(was, timing, now) { holds(after, was.id, was.set.names) }
+    }
+  }
+
+  prove every was in before {
+    if was.phase is :holding(_) {
+      holds(after, was.id, was.set.names) or mentions(events, was.id)
+    }
+  } by {
+    cases call
+  }
+
+  prove every bid in after {
+    if bid.phase is :holding(_) {
+      holds(before, bid.id, bid.set.names) or mentions(events, bid.id)
+    }
+  } by {
+    cases call
+  }
+
+  prove every event in events {
+    if event.change is :gained {
+      holds_none(before, event.claim_id) and holds(after, event.claim_id, event.names)
+    }
+  } by {
+    cases call
+  }
+
+  prove every event in events {
+    if event.change is :lost | :released {
+      holds_none(after, event.claim_id) and holds(before, event.claim_id, event.names)
+    }
+  } by {
+    cases call
+  }
+
+  prove every event in events {
+    if event.change is :gave_up {
+      holds_none(after, event.claim_id) and holds_none(before, event.claim_id)
+    }
+  } by {
+    cases call
+  }
+
+  (has == had or output.events.any(event => event.claim_id == claim_id))
+    and output.events.all(event => event.claim_id != claim_id or is_true(event, had, has))
+}
+
+spec fn holds(bids: [Bid], id: ClaimId, names: [Text]) -> Bool {
+  any bid in bids {
+    bid.id == id and bid.phase is :holding(_) and bid.set.names == names
+  }
+}
+
+spec fn holds_none(bids: [Bid], id: ClaimId) -> Bool {
+  every bid in bids { bid.id != id or bid.phase is not :holding(_) }
+}
+
+spec fn mentions(events: [Event], id: ClaimId) -> Bool {
+  any event in events { event.claim_id == id }
+}
+
+fn is_true(event: Event, had: List<Text>?, has: List<Text>?) -> Bool {
+  match event.change {
+    :gained => had is none and has == event.names
+    :lost | :released => had == event.names and has is none
+    :gave_up => had is none and has is none
+  }
+}
+
 // Everything that a device can do to a bid.
 pub type Step = choose(Set<Text>) | tick | meet(Contender, NameSet) | reprobe
 
@@ -204,6 +330,47 @@ pub fn names_are_held_only_after_uncontested_probes(
   }
 
   true
+}
+
+// Two devices want or hold a name, and each hears what the other sends for it. They agree on the
+// winner, whose bid is untouched. The other neither holds the name nor is about to probe for it.
+// That's so however many probes each has sent, even none.
+pub fn two_devices_pick_the_same_winner(
+  edit first: Device,
+  edit second: Device,
+  at: [Size; 2],
+  times: [MonotonicTime; 2],
+) {
+  proved require first.id != second.id and at[0] < first.bids.size and at[1] < second.bids.size
+  proved require rules.is_active(first.bids[at[0]]) and rules.is_active(second.bids[at[1]])
+  proved require rules.share_a_name(first.bids[at[0]].set.names, second.bids[at[1]].set.names)
+
+  spec first_before = (old first).bids[at[0]]
+  spec second_before = (old second).bids[at[1]]
+
+  claim first.bids.size == old first.bids.size and second.bids.size == old second.bids.size
+  claim if rules.gives_way(first_before, first.id, next_message(second_before, second.id)) {
+    has_given_way(first, at[0], times[0]) and identical(second.bids[at[1]], second_before)
+  } else {
+    has_given_way(second, at[1], times[1]) and identical(first.bids[at[0]], first_before)
+  }
+
+  from_first = next_message(first.bids[at[0]], first.id)
+  from_second = next_message(second.bids[at[1]], second.id)
+  prove rules.share_a_name(second_before.set.names, first_before.set.names)
+  _ = first.hear(from_second, times[0])
+  _ = second.hear(from_first, times[1])
+}
+
+fn next_message(bid: Bid, sender: DeviceId) -> Message {
+  kind: Kind = if bid.phase is :holding(_) { :announcement } else { :probe }
+  Message { sender, kind, names: bid.set.names }
+}
+
+spec fn has_given_way(device: Device, at: Size, now: MonotonicTime) -> Bool {
+  device.bids.get(at) is some(bid)
+    and (bid.phase is :choosing
+      or (bid.phase is :probing(0) and bid.due >= now + device.pacer.timing.deferral))
 }
 
 // When two bids for a name meet each other, one is untouched and the other starts over.
