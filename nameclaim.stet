@@ -47,6 +47,13 @@ pub type Device {
   // A claim that has given up doesn't linger.
   claim every bid in @bids { bid.phase is not :exhausted }
 
+  // A holder neither floods the channel with announcements, nor lets a merge go unnoticed.
+  claim every bid in @bids {
+    if bid.phase is :holding(wait) {
+      @pacer.timing.announce_interval <= wait <= @pacer.timing.max_announce_interval
+    }
+  }
+
   // Only a message adds to the conflicts, and only time makes a device forget them.
   claim every pub method except [hear] { rules.keeps_conflicts(old @pacer, @pacer) }
   claim every pub method { @id == old @id and @claims_made >= old @claims_made }
@@ -219,9 +226,13 @@ fn Device.choose_names(edit self, now: MonotonicTime, edit output: Output) {
       rules.has_given_up(output.events, was.id) == (i < done and @bids[i].phase is :exhausted)
     }
 
+    spec earlier = @bids
+    spec taken = in_use
     if bid.choose(edit in_use, edit @pacer, now) is some(action) {
       report(edit output, @id, bid, action)
     }
+
+    proof rules.a_choice_keeps_names_apart(earlier, @bids, done, taken)
   }
 
   proof rules.gains_are_kept(before, @bids, @pacer.timing, now)

@@ -206,10 +206,18 @@ pub spec fn has_stepped(before: Bid, after: Bid, timing: Timing, now: MonotonicT
   if not keeps_names(before, after) { return false }
 
   if before.phase is :probing(sent) and sent < timing.probe_count {
-    after.phase is :probing(next) and next == sent + 1 and after.due == now + timing.probe_interval
-  } else {
-    after.phase is :holding(_) and after.due <= now + timing.max_announce_interval
+    return after.phase is :probing(next)
+      and next == sent + 1
+      and after.due == now + timing.probe_interval
   }
+
+  wait = if before.phase is :holding(last) {
+    min(last * 2, timing.max_announce_interval)
+  } else {
+    timing.announce_interval
+  }
+
+  after.phase == :holding(wait) and after.due == now + wait
 }
 
 pub spec fn has_claim(bids: [Bid], id: ClaimId) -> Bool {
@@ -268,4 +276,16 @@ pub proof fn gains_are_kept(before: [Bid], after: [Bid], timing: Timing, now: Mo
   if before.size > 0 {
     gains_are_kept(before[..before.size - 1], after[..after.size - 1], timing, now)
   }
+}
+
+// A bid that takes only names that aren't in use clashes with no other.
+pub proof fn a_choice_keeps_names_apart(before: [Bid], after: [Bid], at: Int, in_use: Set<Text>) {
+  require names_differ(before) and before.all(bid => is_in_use(bid, in_use))
+  require after.size == before.size and 0 <= at < after.size
+  require every i, was in before { i == at or identical(after[i], was) }
+  require identical(after[at], before[at])
+    or not is_active(after[at])
+    or every key in after[at].set.keys { not in_use.has(key) }
+
+  claim names_differ(after)
 }

@@ -42,17 +42,26 @@ test "the timing can be changed for a slow channel" {
     == ["0 probe Barn", "5000 probe Barn", "10000 announcement Barn", "10000 gained Barn"]
 }
 
-test "first probes are spread over a quarter of a second" {
+test "announcements follow the timing that's given" {
+  var device = new_device(Timing { ..exact, announce_interval: 25s, max_announce_interval: 120s })
+  _ = device.claim(["Barn"], numbered, at(0s))
+  _ = run_until(edit device, 750ms)
+  expect run_until(edit device, 500s)
+    == [25, 75, 175, 295, 415].map(second => "{second}750 announcement Barn")
+}
+
+test "first probes are spread over a quarter of a second, or as long as the timing says" {
+  (timing, spread) = each((Timing {}, 250ms), (Timing { max_jitter: 10s }, 10s))
   var waits = List<Duration>()
   for seed in 0..100 {
-    var device = Device("m", random.new(seed))
+    var device = Device("m", random.new(seed), timing)
     _ = device.claim(["Kitchen"], numbered, at(0s))
     expect lines(device.tick(at(0s))) == []
     waits.push((device.next_tick() else panic("it has a claim")) - at(0s))
   }
 
-  expect waits.all(wait => 0s <= wait <= 250ms)
-  expect waits.any(wait => wait < 25ms) and waits.any(wait => wait > 225ms)
+  expect waits.all(wait => 0s <= wait <= spread)
+  expect waits.any(wait => wait < spread / 10) and waits.any(wait => wait > spread * 9 / 10)
 }
 
 test "each claim keeps its own time" {

@@ -60,6 +60,16 @@ test "a rival's probe doesn't cut a slowdown short" {
   expect run_until(edit device, 7s) == ["7000 probe Kitchen (16)"]
 }
 
+test "a rival's probe doesn't cut a slowdown short, even once the conflicts are forgotten" {
+  var device = new_device()
+  _ = device.claim(["Kitchen"], numbered, at(0s))
+  _ = dispute_until(edit device, 0s)
+  _ = run_until(edit device, 14s)
+  _ = device.rejoin(at(14s))
+  _ = device.hear(message("z", :probe, ["Kitchen (16)"]), at(15s))
+  expect run_until(edit device, 19s) == ["19000 probe Kitchen (16)"]
+}
+
 test "a slowed device still defends its names at once" {
   var device = new_device()
   _ = device.claim(["Hall"], numbered, at(0s))
