@@ -15,6 +15,17 @@ pub fn Alternatives.new(take preferred: List<Text>, take rename: Rename) -> Alte
 pub fn Alternatives.next(edit self) -> List<Text>? {
   claim if result is some(names) { names.size == @preferred.size }
 
+  // No attempt is skipped, each name keeps its place, and only the caller's function ends the
+  // search.
+  claim @attempt == old @attempt + 1
+  claim if @attempt == 1 {
+    result == @preferred
+  } else if result is some(names) {
+    every i, name in @preferred { @rename(name, @attempt) == names[i] }
+  } else {
+    any name in @preferred { @rename(name, @attempt) is none }
+  }
+
   @attempt += 1
   if @attempt == 1 { return @preferred }
 

@@ -84,6 +84,23 @@ test "claims on one device never share a name, and the first one made gets it" {
   }
 }
 
+test "a larger set is renamed in order" {
+  var device = new_device()
+  kitchen = device.claim(["Kitchen", "Oven", "Fridge", "Sink"], numbered, at(0s))
+  _ = run_until(edit device, 0s)
+  _ = device.hear(message("a", :announcement, ["Sink"]), at(0s))
+  _ = run_until(edit device, 750ms)
+  expect device.held_names(kitchen) == ["Kitchen (2)", "Oven (2)", "Fridge (2)", "Sink (2)"]
+}
+
+test "a claim gets past any number of the device's own names in one tick" {
+  var device = new_device()
+  _ = device.claim(["Speaker"] + List.filled_by(1999, i => "Speaker ({i + 2})"), numbered, at(0s))
+  last = device.claim(["Speaker"], numbered, at(0s))
+  _ = run_until(edit device, 750ms)
+  expect device.held_names(last) == ["Speaker (2001)"]
+}
+
 test "an alternative that the device already holds is passed over" {
   var device = new_device()
   first = device.claim(["Kitchen"], numbered, at(0s))
