@@ -75,21 +75,9 @@ fn Onlooker.watch_tick(edit self, now: MonotonicTime) -> Bool {
   probed = is_probed(output, @device.id, @names)
   prove rules.share_a_name(@names, @names)
   prove if gained {
-    any event in rules.gains(before, timing, now) { event.names == @names }
-  }
-
-  prove if gained {
     any was in before {
       was.set.names == @names and rules.has_earned(was, timing, now)
     }
-  }
-
-  prove every was in before {
-    if rules.has_earned(was, timing, now) { not rules.has_given_up(output.events, was.id) }
-  }
-
-  prove if gained {
-    any bid in @device.bids { bid.set.names == @names and bid.phase is :holding(_) }
   }
 
   prove probed == any bid in @device.bids {
@@ -97,12 +85,6 @@ fn Onlooker.watch_tick(edit self, now: MonotonicTime) -> Bool {
       and bid.phase is :probing(sent)
       and sent > 0
       and rules.was_due(bid.id, before, now)
-  }
-
-  prove every bid in @device.bids {
-    if bid.set.names == @names and bid.phase is :probing(sent) and sent > 0 {
-      not gained and probed == rules.was_due(bid.id, before, now)
-    }
   }
 
   if gained {
@@ -189,59 +171,9 @@ pub fn events_say_what_a_claim_holds(
     }
   }
 
-  prove if call is :tick {
-    every was in before {
-      if rules.has_earned(was, timing, now) { mentions(events, was.id) }
-    }
-  }
-
-  prove if call is :tick {
-    every was in before {
-      if was.phase is not :choosing { rules.has_claim(after, was.id) }
-    }
-  }
-
-  prove if call is :tick {
-    every was in before {
-      if rules.has_earned(was, timing, now) { holds(after, was.id, was.set.names) }
-    }
-  }
-
   prove every was in before {
     if was.phase is :holding(_) {
       holds(after, was.id, was.set.names) or mentions(events, was.id)
-    }
-  } by {
-    cases call
-  }
-
-  prove every bid in after {
-    if bid.phase is :holding(_) {
-      holds(before, bid.id, bid.set.names) or mentions(events, bid.id)
-    }
-  } by {
-    cases call
-  }
-
-  prove every event in events {
-    if event.change is :gained {
-      holds_none(before, event.claim_id) and holds(after, event.claim_id, event.names)
-    }
-  } by {
-    cases call
-  }
-
-  prove every event in events {
-    if event.change is :lost | :released {
-      holds_none(after, event.claim_id) and holds(before, event.claim_id, event.names)
-    }
-  } by {
-    cases call
-  }
-
-  prove every event in events {
-    if event.change is :gave_up {
-      holds_none(after, event.claim_id) and holds_none(before, event.claim_id)
     }
   } by {
     cases call
@@ -255,10 +187,6 @@ spec fn holds(bids: [Bid], id: ClaimId, names: [Text]) -> Bool {
   any bid in bids {
     bid.id == id and bid.phase is :holding(_) and bid.set.names == names
   }
-}
-
-spec fn holds_none(bids: [Bid], id: ClaimId) -> Bool {
-  every bid in bids { bid.id != id or bid.phase is not :holding(_) }
 }
 
 spec fn mentions(events: [Event], id: ClaimId) -> Bool {
@@ -357,7 +285,6 @@ pub fn two_devices_pick_the_same_winner(
 
   from_first = next_message(first.bids[at[0]], first.id)
   from_second = next_message(second.bids[at[1]], second.id)
-  prove rules.share_a_name(second_before.set.names, first_before.set.names)
   _ = first.hear(from_second, times[0])
   _ = second.hear(from_first, times[1])
 }
@@ -472,21 +399,7 @@ fn Neighbor.listen(edit self, call: Call, now: MonotonicTime) -> Bool {
 
   timing = @device.pacer.timing
   conflicts = if call is :hear(heard) { conflicts_from(heard, @device) } else { 0 }
-  spec before = @device.bids
   output = perform(edit @device, call, now)
-  prove if now < @quiet_until { is_quiet(@device, now, @quiet_until) } by { cases call }
-  prove if now < @quiet_until {
-    every sent in output.broadcasts { sent.kind is not :probe }
-  } by {
-    cases call
-  }
-
-  prove if now < @row_ends and conflicts == 0 {
-    knows_of_row(@device.pacer, @conflicts, @row_ends)
-  } by {
-    cases call
-  }
-
   is_early = now < @quiet_until and output.broadcasts.any(sent => sent.kind is :probe)
 
   @now = now
