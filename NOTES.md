@@ -10,7 +10,7 @@
 1. My device never uses a name until all its probes for it have gone uncontested.
 2. Two rivals that hear each other pick the same winner.
 3. Hearing its own messages never costs my device a name, or delays it.
-4. I get all the names of a set or none of them, and they go together too.
+4. I get all the names of a set or none of them, and they go together too. An event tells me each time that they come or go.
 5. A newcomer's probe never takes a name that my device holds, and is always answered.
 6. After two networks merge, each name ends up with one holder.
 7. A device that keeps meeting conflicts slows down, and doesn't flood the channel.

@@ -69,16 +69,24 @@ Each call looks at all the device's claims. With 10,000 of them, `hear` takes ab
 
 ## What's proved
 
-- A set comes to be held only after all its probes, each with its full wait, with no holder or stronger prober heard for any of its names in between. A `gained` event is only ever for such a set, and lists all of it.
-- When two devices that are probing for or holding a name hear each other, exactly one gives way.
-- A device's own echo changes nothing and produces nothing.
-- A set is held whole or not at all, and renaming leaves no name out.
-- A rival's probe never takes a held name, and is always answered with the whole set.
-- Once enough conflicts in a row have been counted, the delay before probing is at least the slowdown. That each conflict is counted, and that the delay is obeyed, is only tested.
-- A message decodes to what was encoded.
+These are about the calls on a `Device`, made in any order and with any `Timing`. Each call's claims are in nameclaim.stet, in words that rules.stet defines, and those about several calls are in laws/.
+
+- **Probing.** A set is gained only after the device has returned all its probes as broadcasts, each with the whole set and its full wait, and with no rejoin, and no holder or stronger prober heard for any of its names, since the first. Once that's so for a claim, its next tick does gain the set.
+- **Events.** `held_names` never changes without a `gained`, `lost` or `released` event for the whole set, and those events never come without that change. A claim only ends by `release` or with a `gave_up` event, and its id is never reused.
+- **Rivals.** When two devices that want or hold a name each hear the other's probe or announcement, they pick the same winner. The winner's claim is untouched. The loser stops holding the set, or drops its probes so far, and then either waits or looks for other names. That includes a device that has picked its names but not yet sent a probe. The proof stops at one exchange, in which neither has moved on since it spoke.
+- **Echoes.** A device's own message changes nothing and produces nothing.
+- **Sets.** A set is held whole or not at all, and has as many names as were asked for. No two of a device's claims probe for or hold the same name.
+- **Defending.** A rival's probe never takes a held name, and is always answered with the whole set. A holder's announcements come due at waits that double from `announce_interval` to `max_announce_interval`, and `next_tick` is never later than anything that's due.
+- **Slowing down.** Every set that gives way to an announcement is counted as a conflict, held or not, and nothing but time clears the count. While a device is slowed, each round of probes that it schedules waits for the whole slowdown, whether that follows a new claim, a rename, a rival's probe or a rejoin. Probes that were already scheduled go on.
+- **Messages.** A message decodes to what was encoded.
+
+The proofs cover calls that return, and take Stet's `unicode.name_key` as the meaning of "the same name". They stop at the `Output`, so they can't show that you send it.
 
 ## What's only tested
 
-That a whole network settles on unique names after splits, merges and lost, repeated or delayed messages; that a device's own claims never share a name; that each probe is broadcast with its whole set; the `lost`, `released` and `gave_up` events; which spellings count as one name; and the schedule of announcements.
+- That a whole network settles on unique names after splits, merges and lost, repeated or delayed messages. That's simulated, and hasn't been run over real sockets.
+- That a claim picks the first alternative that the device isn't using, and only gives up when there are no more, and which names `gave_up` lists. That the alternatives are what your `rename` returned, in order, is proved.
+- That the jitter is really spread out. Only its limits are proved.
+- Which spellings count as one name, the bytes on the wire, and that other packets are refused.
 
 An empty set, an empty id and a `Timing` that makes no sense are checked at run time, and panic.
