@@ -1,6 +1,6 @@
 // Laws about several calls. This file is only here for its proofs, and users can't import it.
 
-part laws/events, laws/gaining, laws/rivals, laws/slowing
+part laws/events, laws/gaining, laws/rivals, laws/slowing, laws/unique
 
 import random
 import ./alternatives { Alternatives, Rename }

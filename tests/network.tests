@@ -1,13 +1,16 @@
 // Many devices on a simulated channel. A referee checks the rules from what the devices send, hear
 // and report, and uses none of the package's own logic.
 
-import nameclaim { ClaimId, Device, Message, Output, numbered }
+import nameclaim { ClaimId, Device, Message, Output, Timing, numbered }
 import random
 import ./helpers { at }
 
 // What the referee has seen of one device.
 type Node {
   device: Device,
+  timing: Timing,
+  // How long after it's due each tick comes. Messages are still heard at once.
+  lateness: Duration,
   segment: Int,
   claims: List<ClaimId> = [],
   held: Map<ClaimId, List<Text>> = Map(),
@@ -18,6 +21,8 @@ type Node {
 fn share_a_name(a: [Text], b: [Text]) -> Bool {
   a.any(one => b.any(other => one.equals_no_case_ascii(other)))
 }
+
+fn Node.next_tick(self) -> MonotonicTime? { @device.next_tick().map(due => due + @lateness) }
 
 fn Node.hear(edit self, message: Message, now: MonotonicTime) -> Output {
   output = @device.hear(message, now)
@@ -42,8 +47,8 @@ fn Node.referee(edit self, output: Output, now: MonotonicTime) {
     match event.change {
       :gained => {
         times = (@probes.swap_remove(event.names) else []) + [now]
-        expect times.size == 4
-        for i in 1..4 { expect times[i] - times[i - 1] >= 250ms }
+        expect times.size == @timing.probe_count + 1
+        for i in 1..times.size { expect times[i] - times[i - 1] >= @timing.probe_interval }
         expect not @held.any(
           (id, names) => id == event.claim_id or share_a_name(names, event.names)
         )
@@ -59,7 +64,7 @@ fn Node.referee(edit self, output: Output, now: MonotonicTime) {
     expect (sent.kind is :announcement) == @held.values().has(sent.names)
     if sent.kind is :probe {
       edit times = @probes.get_or_insert(sent.names, [])
-      times = times.last_items(2) + [now]
+      times = times.last_items(@timing.probe_count - 1) + [now]
     }
   }
 
@@ -80,9 +85,14 @@ type Network {
   losses: Int = 0,
 }
 
-fn Network.add_device(edit self, segment: Int) {
-  device = Device("{@rng.below(1000)}-{@nodes.size}", random.new(@rng.next()))
-  @nodes.push(Node { device, segment })
+fn Network.add_device(
+  edit self,
+  segment: Int,
+  timing: Timing = Timing {},
+  lateness: Duration = 0s,
+) {
+  device = Device("{@rng.below(1000)}-{@nodes.size}", random.new(@rng.next()), timing)
+  @nodes.push(Node { device, timing, lateness, segment })
 }
 
 fn Network.claim(edit self, index: Int, names: [Text]) {
@@ -109,7 +119,7 @@ fn Network.send(edit self, from: Int, output: Output) {
 fn Network.run_for(edit self, duration: Duration) {
   end = @now + duration
   while @now < end {
-    next_tick = @nodes.filter_map(node => node.device.next_tick()).min() else end
+    next_tick = @nodes.filter_map(node => node.next_tick()).min() else end
     @now = min(min(next_tick, @in_flight.peek()?.due else end), end)
     while @in_flight.peek()?.due == @now and @in_flight.pop(is_sooner) is some(delivery) {
       message = Message.decode(delivery.packet) else panic("packets aren't damaged")
@@ -118,6 +128,8 @@ fn Network.run_for(edit self, duration: Duration) {
     }
 
     for index in 0..@nodes.size {
+      // A punctual device is ticked early too, which has to be harmless.
+      if @nodes[index].lateness > 0s and @nodes[index].next_tick() != @now { continue }
       output = @nodes[index].device.tick(@now)
       @send(index, output)
     }
@@ -153,6 +165,37 @@ test "on a sound channel, nobody gains a name that it has to give back" (
   }
 
   network.run_for(10s * claims.size)
+  network.expect_settled()
+  expect network.losses == 0
+}
+
+type Claims = List<(Index, Wish, Pause)> where it.size <= 24
+
+// Each probe_interval is above the 200 ms that a message and its answer can take.
+test "nobody has to give a name back because of mixed timings or late ticks" (
+  seed: u32,
+  claims: Claims,
+) {
+  set_time_limit(120s)
+  var rng = random.new(seed)
+  var network = Network { rng: random.new(rng.next()) }
+  for _ in 0..4 {
+    timing = Timing {
+      max_jitter: rng.below(2) * 250ms,
+      probe_count: rng.between(1, 3),
+      probe_interval: rng.between(1, 4) * 210ms,
+      deferral: rng.between(1, 1000) * 1ms,
+    }
+
+    network.add_device(0, timing, lateness: rng.below(3) * 400ms)
+  }
+
+  for (index, wish, pause) in claims {
+    network.claim(index, wishes[wish])
+    network.run_for(pause * 50ms)
+  }
+
+  network.run_for(20s * claims.size)
   network.expect_settled()
   expect network.losses == 0
 }
