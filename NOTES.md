@@ -20,6 +20,7 @@
 - A conflict over one name renames every name in its set, so that they go on matching.
 - A renamed set keeps its new names, even if the preferred ones become free.
 - A device that loses to a probe waits a second and tries the same names again. Only a holder's announcement makes it rename, and only that counts toward a slowdown.
+- A device that has sent its last probe repeats it in answer to each weaker probe, even during a slowdown. That doesn't delay its own claim.
 - Each set that gives way to an announcement counts as one conflict, whether it was held or only probed for.
 - A slowdown covers all of a device's claims, but not its defending. Rejoining or releasing doesn't end it. It ends after 15 s without a conflict: its own 5 s wait, and the 10 s of quiet that ends any row of conflicts.
 - If two claims on one device want a name, the one that's already after it keeps it, and the other takes an alternative.

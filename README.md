@@ -73,7 +73,8 @@ These are about the calls on a `Device`, made in any order and with any `Timing`
 
 - **Probing.** A set is gained only after the device has returned all its probes as broadcasts, each with the whole set and its full wait, and with no rejoin, and no holder or stronger prober heard for any of its names, since the first. Once that's so for a claim, its next tick does gain the set.
 - **Events.** `held_names` never changes without a `gained`, `lost` or `released` event for the whole set, and those events never come without that change. A claim only ends by `release` or with a `gave_up` event, and its id is never reused.
-- **Rivals.** When two devices that want or hold a name each hear the other's probe or announcement, they pick the same winner. The winner's claim is untouched. The loser stops holding the set, or drops its probes so far, and then either waits or looks for other names. That includes a device that has picked its names but not yet sent a probe. The proof stops at one exchange, in which neither has moved on since it spoke.
+- **Rivals.** When two devices that want or hold a name each hear the other's probe or announcement, they pick the same winner. The winner's claim is untouched. The loser stops holding the set, or drops its probes so far, and then either waits or looks for other names. That includes a device that has picked its names but not yet sent a probe. That covers one exchange, in which neither has moved on since it spoke.
+- **Unique names.** Two devices never hold the same name at once, if from the start each probe that one's `tick` returns reaches the other, and the answers come back before either makes another call. That's so however their timings differ, however late they tick, and whatever becomes of their other messages.
 - **Echoes.** A device's own message changes nothing and produces nothing.
 - **Sets.** A set is held whole or not at all, and has as many names as were asked for. No two of a device's claims probe for or hold the same name.
 - **Defending.** A rival's probe never takes a held name, and is always answered with the whole set. A holder's announcements come due at waits that double from `announce_interval` to `max_announce_interval`, and `next_tick` is never later than anything that's due.
@@ -84,7 +85,7 @@ The proofs cover calls that return, and take Stet's `unicode.name_key` as the me
 
 ## What's only tested
 
-- That a whole network settles on unique names after splits, merges and lost, repeated or delayed messages. That's simulated, and hasn't been run over real sockets.
+- That a whole network settles on unique names after splits, merges and lost, repeated or delayed messages. Also that nobody has to give a name back on a channel that only delays messages, by less than half a `probe_interval`. Both are simulated, and haven't been run over real sockets.
 - That a claim picks the first alternative that the device isn't using, and only gives up when there are no more, and which names `gave_up` lists. That the alternatives are what your `rename` returned, in order, is proved.
 - That the jitter is really spread out. Only its limits are proved.
 - Which spellings count as one name, the bytes on the wire, and that other packets are refused.

@@ -130,8 +130,11 @@ pub fn Bid.meet(
 
   own = Contender { device, is_holder: @is_held() }
   if own.beats(rival) {
-    // A prober needn't answer, since its next probe or its announcement is about to go out.
-    return if own.is_holder { :announce } else { none }
+    if own.is_holder { return :announce }
+
+    // A probe that's still to come will stop the rival, or draw its objection. An announcement
+    // leaves no time for either, so a bid that has sent its last probe repeats it.
+    return if @phase is :probing(sent) and sent >= pacer.timing.probe_count { :probe } else { none }
   }
 
   if not rival.is_holder {

@@ -92,6 +92,7 @@ pub fn Device.hear(edit self, message: Message, now: MonotonicTime) -> Output {
   claim if message.sender == @id { identical(self, old self) and result == Output {} }
 
   spec before = old @bids
+  spec timing = old @pacer.timing
 
   // The bids that meet a stronger rival give way, and the rest are untouched.
   claim @bids.size == before.size
@@ -99,8 +100,9 @@ pub fn Device.hear(edit self, message: Message, now: MonotonicTime) -> Output {
     rules.is_fair_outcome(bid, @bids[i], @id, message, old @pacer, now)
   }
 
-  // A challenge to a held set is always answered, and the caller is told of each set that's lost.
-  claim result.broadcasts == before.flat_map(bid => rules.answers(bid, @id, message))
+  // A challenge to a held set is always answered, and so is a weaker probe after a set's last. The
+  // caller is told of each set that's lost.
+  claim result.broadcasts == before.flat_map(bid => rules.answers(bid, @id, message, timing))
   claim result.events == before.flat_map(bid => rules.losses(bid, @id, message))
 
   // Each set that gives way to a holder is a conflict, whether or not it was held.
@@ -118,7 +120,7 @@ pub fn Device.hear(edit self, message: Message, now: MonotonicTime) -> Output {
       rules.is_fair_outcome(before[i], @bids[i], @id, message, old @pacer, now)
     }
 
-    invariant output.broadcasts == seen.flat_map(each => rules.answers(each, @id, message))
+    invariant output.broadcasts == seen.flat_map(each => rules.answers(each, @id, message, timing))
     invariant output.events == seen.flat_map(each => rules.losses(each, @id, message))
     invariant rules.has_counted(old @pacer, @pacer, rules.conflicts(seen, @id, message), now)
 
@@ -130,7 +132,8 @@ pub fn Device.hear(edit self, message: Message, now: MonotonicTime) -> Output {
       report(edit output, @id, bid, action)
     }
 
-    prove output.broadcasts == earlier.broadcasts + rules.answers(before[done], @id, message)
+    prove output.broadcasts
+      == earlier.broadcasts + rules.answers(before[done], @id, message, timing)
     prove output.events == earlier.events + rules.losses(before[done], @id, message)
   }
 

@@ -157,9 +157,15 @@ pub spec fn is_fair_outcome(
   is_scheduled(after, now + pacer.timing.deferral, before.due, pacer, now)
 }
 
-pub spec fn answers(bid: Bid, device: DeviceId, heard: Message) -> [Message] {
-  if bid.phase is not :holding(_) or not is_challenged(bid, device, heard) { return [] }
-  [message_for(bid, device, if gives_way(bid, device, heard) { :goodbye } else { :announcement })]
+pub spec fn answers(bid: Bid, device: DeviceId, heard: Message, timing: Timing) -> [Message] {
+  if not is_challenged(bid, device, heard) { return [] }
+
+  wins = not gives_way(bid, device, heard)
+  match bid.phase {
+    :holding(_) => [message_for(bid, device, if wins { :announcement } else { :goodbye })]
+    :probing(sent) if wins and sent >= timing.probe_count => [message_for(bid, device, :probe)]
+    else => []
+  }
 }
 
 pub spec fn losses(bid: Bid, device: DeviceId, heard: Message) -> [Event] {

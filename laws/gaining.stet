@@ -79,7 +79,10 @@ fn Onlooker.watch_other(edit self, call: Call, now: MonotonicTime) -> Bool {
 
   output = perform(edit @device, call, now)
   if call is :rejoin or is_contest(call, @device.id, @names) { @probes = 0 }
-  not is_gained(output, @names) and not is_probed(output, @device.id, @names)
+
+  // The answer to a weaker probe is an extra one, and doesn't count toward a gain.
+  may_answer = call is :hear(heard) and heard.kind is :probe and heard.sender < @device.id
+  not is_gained(output, @names) and (may_answer or not is_probed(output, @device.id, @names))
 }
 
 fn is_gained(output: Output, names: [Text]) -> Bool {

@@ -49,7 +49,9 @@ spec fn is_quiet(device: Device, now: MonotonicTime, end: MonotonicTime) -> Bool
   device.pacer.conflicts >= device.pacer.timing.conflict_limit
     and end <= device.pacer.forget_at
     and end <= now + device.pacer.timing.slowdown
-    and every bid in device.bids { bid.phase is not :probing(_) or bid.due >= end }
+    and every bid in device.bids {
+      if bid.phase is :probing(sent) { sent == 0 and bid.due >= end }
+    }
 }
 
 // No calls get a probe out of a device early, as long as its clock doesn't go back.

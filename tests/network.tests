@@ -24,6 +24,16 @@ fn share_a_name(a: [Text], b: [Text]) -> Bool {
 
 fn Node.next_tick(self) -> MonotonicTime? { @device.next_tick().map(due => due + @lateness) }
 
+fn Node.tick(edit self, now: MonotonicTime) -> Output {
+  output = @device.tick(now)
+  for sent in output.broadcasts.filter(each => each.kind is :probe) {
+    edit times = @probes.get_or_insert(sent.names, [])
+    times = times.last_items(@timing.probe_count - 1) + [now]
+  }
+
+  output
+}
+
 fn Node.hear(edit self, message: Message, now: MonotonicTime) -> Output {
   output = @device.hear(message, now)
   is_rival = message.sender != @device.id and message.kind is not :goodbye
@@ -33,11 +43,19 @@ fn Node.hear(edit self, message: Message, now: MonotonicTime) -> Output {
     @probes.retain((names, _) => not share_a_name(names, message.names))
   }
 
+  // Only a weaker probe is answered with a probe, and only for a set that has had all of its own.
+  for sent in output.broadcasts.filter(each => each.kind is :probe) {
+    expect is_rival and not is_holder and not is_stronger
+    expect share_a_name(sent.names, message.names)
+    expect @probes.get(sent.names)?.size == @timing.probe_count
+  }
+
   // Each challenged set is either defended or lost to a stronger holder, and nothing else is said.
+  rest = output.broadcasts.filter(sent => sent.kind is not :probe)
   challenged = @held.values().filter(names => is_rival and share_a_name(names, message.names))
   loses = is_holder and is_stronger
-  expect output.broadcasts.map(sent => sent.names).sorted() == challenged.sorted()
-  expect output.broadcasts.all(sent => sent.kind == if loses { :goodbye } else { :announcement })
+  expect rest.map(sent => sent.names).sorted() == challenged.sorted()
+  expect rest.all(sent => sent.kind == if loses { :goodbye } else { :announcement })
   expect output.events.size == if loses { challenged.size } else { 0 }
   output
 }
@@ -62,10 +80,6 @@ fn Node.referee(edit self, output: Output, now: MonotonicTime) {
   for sent in output.broadcasts {
     expect sent.sender == @device.id
     expect (sent.kind is :announcement) == @held.values().has(sent.names)
-    if sent.kind is :probe {
-      edit times = @probes.get_or_insert(sent.names, [])
-      times = times.last_items(@timing.probe_count - 1) + [now]
-    }
   }
 
   for id in @claims { expect @device.held_names(id) == @held.get(id) }
@@ -130,7 +144,7 @@ fn Network.run_for(edit self, duration: Duration) {
     for index in 0..@nodes.size {
       // A punctual device is ticked early too, which has to be harmless.
       if @nodes[index].lateness > 0s and @nodes[index].next_tick() != @now { continue }
-      output = @nodes[index].device.tick(@now)
+      output = @nodes[index].tick(@now)
       @send(index, output)
     }
   }

@@ -52,11 +52,22 @@ test "a device that hasn't sent a probe yet gives way to a stronger rival, and o
   expect run_until(edit device, 6s).first() == first_probe
 }
 
-test "a weaker probe, an echo, a goodbye and other names don't delay a claim" {
+test "a weaker probe doesn't delay a claim, and is answered once no probe is left to send" {
+  (elapsed, answers) = each((499ms, 0), (500ms, 1), (749ms, 1))
+  var device = new_device()
+  _ = device.claim(["Kitchen", "Oven"], numbered, at(0s))
+  _ = run_until(edit device, elapsed)
+  expect lines(device.hear(message("a", :probe, ["Oven"]), at(elapsed)))
+    == List.filled(answers, "probe Kitchen+Oven")
+  _ = run_until(edit device, 749ms)
+  expect run_until(edit device, 1s) == ["750 announcement Kitchen+Oven", "750 gained Kitchen+Oven"]
+}
+
+test "an echo, a goodbye and other names don't delay a claim" {
   var device = new_device()
   _ = device.claim(["Kitchen"], numbered, at(0s))
   _ = run_until(edit device, 700ms)
-  harmless = [message("a", :probe, ["Kitchen"]), message("z", :goodbye, ["Kitchen"])]
+  harmless = [message("z", :goodbye, ["Kitchen"])]
     + Kind.all.map(kind => message("m", kind, ["Kitchen"]))
     + Kind.all.map(kind => message("z", kind, ["Hall"]))
     + Kind.all.map(kind => message("z", kind, []))
