@@ -31,6 +31,9 @@ pub type Bid {
   claim @set.names.size == @alternatives.preferred.size
   claim if @phase is :probing(sent) { sent >= 0 }
 
+  // It only probes for or holds names that the caller offered.
+  claim if @phase is :probing(_) | :holding(_) { @alternatives.offers(@set.names) }
+
 pub fn Bid.new(id: ClaimId, take alternatives: Alternatives, now: MonotonicTime) -> Bid {
   set = NameSet(alternatives.preferred)
   Bid { id, alternatives, set, phase: :choosing, due: now }
@@ -113,6 +116,8 @@ pub fn Bid.tick(edit self, timing: Timing, now: MonotonicTime) -> Action? {
 }
 
 fn Bid.hold_for(edit self, wait: Duration, now: MonotonicTime) {
+  proved require @is_active()
+
   @phase = :holding(wait)
   @due = now + wait
 }

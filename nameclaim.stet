@@ -79,6 +79,7 @@ pub fn Device.claim(
   claim Int(result) == old @claims_made
   claim @bids.size == old @bids.size + 1 and identical(@bids[..old @bids.size], old @bids)
   claim rules.is_new(@bids[old @bids.size], result, preferred, now)
+  claim identical(@bids[old @bids.size].alternatives.rename, old rename)
 
   id = ClaimId(@claims_made)
   @claims_made += 1

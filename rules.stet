@@ -26,8 +26,12 @@ pub spec fn event_for(bid: Bid, change: Change) -> Event {
   Event { claim_id: bid.id, change, names: bid.set.names }
 }
 
-pub spec fn is_same_claim(before: Bid, after: Bid) -> Bool {
-  after.id == before.id and after.alternatives.preferred == before.alternatives.preferred
+// Whether two bids are for the same claim, and the second has got further through its alternatives.
+pub spec fn has_moved_on(before: Bid, after: Bid) -> Bool {
+  after.id == before.id
+    and after.alternatives.preferred == before.alternatives.preferred
+    and identical(after.alternatives.rename, before.alternatives.rename)
+    and after.alternatives.attempt > before.alternatives.attempt
 }
 
 // Whether two bids are for the same claim, and have got to the same names.
@@ -112,6 +116,7 @@ pub spec fn is_scheduled(
 pub spec fn is_new(bid: Bid, id: ClaimId, preferred: [Text], now: MonotonicTime) -> Bool {
   bid.id == id
     and bid.alternatives.preferred == preferred
+    and bid.alternatives.attempt == 0
     and bid.phase is :choosing
     and bid.due == now
 }
@@ -188,7 +193,7 @@ pub spec fn has_ticked(before: Bid, after: Bid, pacer: Pacer, now: MonotonicTime
   if not needs_names(before, now) { return has_stepped(before, after, pacer.timing, now) }
   if after.phase is not :probing(1) { return has_chosen(before, after, pacer, now) }
 
-  is_same_claim(before, after)
+  has_moved_on(before, after)
     and enforced_wait(pacer, now) == 0s
     and after.due == now + pacer.timing.probe_interval
 }
@@ -199,7 +204,7 @@ pub spec fn needs_names(bid: Bid, now: MonotonicTime) -> Bool {
 
 pub spec fn has_chosen(before: Bid, after: Bid, pacer: Pacer, now: MonotonicTime) -> Bool {
   if not needs_names(before, now) { return identical(after, before) }
-  if not is_same_claim(before, after) { return false }
+  if not has_moved_on(before, after) { return false }
 
   match after.phase {
     :choosing => after.due == now + pacer.timing.slowdown
