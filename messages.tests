@@ -13,6 +13,22 @@ test "other traffic on the channel is refused" {
   expect Message.decode(each("", "Kitchen", "GET / HTTP/1.1")) is none
 }
 
+test "a damaged packet is refused" {
+  expect Message.decode(from_hex("83503b3a746a97c053d0416161414b"))
+    == Message { sender: "a", kind: :probe, names: ["K"] }
+
+  damaged = each(
+    "83503b3a746a97c053d04061414b",      // The sender is empty.
+    "83503b3a746a97c053d1416161414b",    // The kind is unknown.
+    "83503b3a746a97c053d041616141ff",    // The name isn't UTF-8.
+    "83503b3a746a97c053d0416161414b00",  // A byte follows the message.
+  )
+
+  expect Message.decode(from_hex(damaged)) is none
+}
+
+fn from_hex(hex: Str) -> List<u8> { codec.from_hex(hex) else panic("the sample is hex") }
+
 // Renaming a field or a kind would change these bytes, and cut off devices that aren't updated.
 test "the bytes on the wire stay the same" {
   (kind, hex) = each(
