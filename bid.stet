@@ -61,8 +61,8 @@ pub fn Bid.choose(
 
   if not @needs_names(now) { return none }
 
-  // A rename function may offer the same name forever, so the search stops once it has had enough
-  // tries to get past every name in use, and resumes later.
+  // A rename function may offer the same name forever, so the search stops after a while, and
+  // resumes later. It has enough tries to get past every name in use, if no name is offered twice.
   tries = in_use.size + 1
   for _ in 0..tries {
     names = @alternatives.next() else {

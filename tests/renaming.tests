@@ -112,6 +112,49 @@ test "an alternative that the device already holds is passed over" {
   expect device.held_names(second) == ["kitchen (2)"]
 }
 
+test "a set whose alternatives overlap each other still gets past a name in use" {
+  var device = new_device()
+  _ = device.claim(["A (2)"], numbered, at(0s))
+  pair = device.claim(["A", "A (2)"], numbered, at(0s))
+  _ = run_until(edit device, 5750ms)
+  expect device.held_names(pair) == ["A (3)", "A (2) (3)"]
+}
+
+fn numbered_up_to(name: Str, attempt: Int, limit: Int) -> Text? {
+  if attempt <= limit { "{name} ({attempt})" } else { none }
+}
+
+const wishes: List<List<Text>> = [["A"], ["a (2)"], ["B", "A"], ["b"], ["A", "A (2)"]]
+
+type Wish = Int where 0 <= it < 5
+type Limit = Int where 1 <= it <= 5
+type Step = want(Wish, Limit) | release_oldest
+type Steps = List<Step> where it.size <= 16
+
+test "a claim takes the first set that's free, or gives up with the last" (steps: Steps) {
+  var device = new_device(), held = List<(ClaimId, List<Text>)>()
+  for minute, step in steps {
+    :want(wish, limit) = step else {
+      if not held.is_empty() { _ = device.release(held.remove(0).0) }
+      continue
+    }
+
+    var offers: List<List<Text>> = [wishes[wish]]
+    for attempt in 2..=limit { offers.push(wishes[wish].map(name => "{name} ({attempt})")) }
+    in_use = held.flat_map(((_, names)) => names.map(name => name.lower_ascii()))
+    free = offers.first_where(names => not names.any(name => in_use.has(name.lower_ascii())))
+
+    id = device.claim(wishes[wish], numbered_up_to(_, _, limit), at(1m * minute))
+    log = run_until(edit device, 1m * (minute + 1))
+    if free is some(names) {
+      expect device.held_names(id) == names
+      held.push((id, names))
+    } else {
+      expect log.any(line => line.ends_with(" gave_up {offers[limit - 1].join("+")}"))
+    }
+  }
+}
+
 fn unchanged(name: Str, _attempt: Int) -> Text? { name }
 
 test "a claim that insists on its name waits for the device's other claim to end" {
