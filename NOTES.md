@@ -4,11 +4,15 @@
 - **Does a probe that loses the comparison contest a claim?** We say no. If it did, two simultaneous claimants would both back off, and there would be no winner.
 - **Is this meant to speak multicast DNS?** We say no. It borrows the ideas and the timing of RFC 6762, sections 8 and 9, but has its own messages.
 - **Is "kitchen" the same name as "Kitchen"?** We say yes, since a person couldn't tell them apart by ear.
-- **Does a slowdown hold back probes that are already scheduled?** We say no, since they're for names that nobody has disputed. It delays every round of probes that's scheduled while it lasts.
+- **Does a slowdown hold back probes that are already scheduled?** We say no, since they're for names that no holder has disputed. It delays every round of probes that's scheduled while it lasts.
+- **Should a slowdown limit the whole device's probes?** Each claim waits by itself, so 200 disputed claims send 200 probes every 5 s. They could take turns instead, and the last would wait 17 minutes.
+- **Is losing to a probe a conflict?** We say no, so a device that keeps losing probes about once a second. Counting it would slow down crowds that start together sooner.
+- **May a set have the same name twice?** It may, so a `rename` that cuts long names short can gain one name for two things. We could pass over such an alternative, or give up.
+- **May a claim that insists keep a free name from others?** If its `rename` always offers A and B, and B is taken, it probes for both after every slowdown. When `slowdown` is shorter than `deferral` plus a round of probes, a weaker device may never get A. The defaults avoid that. We could refuse such a `Timing`.
 
 ## Rules that must always hold
 1. My device never uses a name until all its probes for it have gone uncontested.
-2. Two rivals that hear each other pick the same winner.
+2. Two rivals that hear each other pick the same winner, and don't both gain the name.
 3. Hearing its own messages never costs my device a name, or delays it.
 4. I get all the names of a set or none of them, and they go together too. An event tells me each time that they come or go.
 5. A newcomer's probe never takes a name that my device holds, and is always answered.
@@ -23,6 +27,6 @@
 - A device that has sent its last probe repeats it in answer to each weaker probe, even during a slowdown. That doesn't delay its own claim.
 - Each set that gives way to an announcement counts as one conflict, whether it was held or only probed for.
 - A slowdown covers all of a device's claims, but not its defending. Rejoining or releasing doesn't end it. It ends after 15 s without a conflict: its own 5 s wait, and the 10 s of quiet that ends any row of conflicts.
-- If two claims on one device want a name, the one that's already after it keeps it, and the other takes an alternative.
+- If two claims on one device want a name, the one that's already after it keeps it, and the other takes an alternative. If its alternatives repeat a name, the search may pause for 5 s at a time.
 - A device broadcasts a goodbye whenever it stops holding a set. Other devices ignore it, so it's only for programs that list names.
 - Releasing a claim that holds nothing gives no broadcast and no event.

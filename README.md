@@ -65,7 +65,7 @@ A holder beats a device that's still probing, and between equals the id that sor
 - **A channel that you trust.** Messages aren't authenticated, so anyone who can send one can take a name.
 - **Names that suit your channel.** Any text is accepted, and a set has to fit in one packet.
 
-Each call looks at all the device's claims. With 10,000 of them, `hear` takes about 35 µs.
+Each call looks at all the device's claims. With 10,000 of them, `hear` takes under 0.1 ms. Claims that prefer the same name each count past the others, so 1,000 of those make one `tick` take 65 ms, and 10,000 make it take 7 s.
 
 ## What's proved
 
@@ -76,9 +76,9 @@ These are about the calls on a `Device`, made in any order and with any `Timing`
 - **Rivals.** When two devices that want or hold a name each hear the other's probe or announcement, they pick the same winner. The winner's claim is untouched. The loser stops holding the set, or drops its probes so far, and then either waits or looks for other names. That includes a device that has picked its names but not yet sent a probe. That covers one exchange, in which neither has moved on since it spoke.
 - **Unique names.** Two devices never hold the same name at once, if from the start each probe that one's `tick` returns reaches the other, and the answers come back before either makes another call. That's so however their timings differ, however late they tick, and whatever becomes of their other messages.
 - **Echoes.** A device's own message changes nothing and produces nothing.
-- **Sets.** A set is held whole or not at all, and has as many names as were asked for. No two of a device's claims probe for or hold the same name.
+- **Sets.** A set is held whole or not at all, and has as many names as were asked for. They're the preferred ones, or what your `rename` returned for one attempt, in the same order. No two of a device's claims probe for or hold the same name.
 - **Defending.** A rival's probe never takes a held name, and is always answered with the whole set. A holder's announcements come due at waits that double from `announce_interval` to `max_announce_interval`, and `next_tick` is never later than anything that's due.
-- **Slowing down.** Every set that gives way to an announcement is counted as a conflict, held or not, and nothing but time clears the count. While a device is slowed, each round of probes that it schedules waits for the whole slowdown, whether that follows a new claim, a rename, a rival's probe or a rejoin. Probes that were already scheduled go on.
+- **Slowing down.** Every set that gives way to an announcement is counted as a conflict, held or not, and nothing but time clears the count. While a device is slowed, each round of probes that it schedules waits for the whole slowdown, whether that follows a new claim, a rename, a rival's probe or a rejoin. Probes that were already scheduled go on, and so do answers.
 - **Messages.** A message decodes to what was encoded.
 
 The proofs cover calls that return, and take Stet's `unicode.name_key` as the meaning of "the same name". They stop at the `Output`, so they can't show that you send it.
@@ -86,7 +86,7 @@ The proofs cover calls that return, and take Stet's `unicode.name_key` as the me
 ## What's only tested
 
 - That a whole network settles on unique names after splits, merges and lost, repeated or delayed messages. Also that nobody has to give a name back on a channel that only delays messages, by less than half a `probe_interval`. Both are simulated, and haven't been run over real sockets.
-- That a claim picks the first alternative that the device isn't using, and only gives up when there are no more, and which names `gave_up` lists. That the alternatives are what your `rename` returned, in order, is proved.
+- That a claim picks the first alternative that the device isn't using, and only gives up when there are no more, and which names `gave_up` lists.
 - That the jitter is really spread out. Only its limits are proved.
 - Which spellings count as one name, the bytes on the wire, and that other packets are refused.
 

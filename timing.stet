@@ -1,7 +1,7 @@
 // How long a device waits between its steps.
 
 // The defaults suit a local network. On a slower channel, raise probe_interval above the time that
-// a message and its answer take.
+// a message and its answer take, and keep slowdown above deferral plus a whole round of probes.
 pub data Timing {
   // A random wait of up to this long comes before the first probe, so that devices that are
   // switched on together don't all speak at once.
