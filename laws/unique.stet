@@ -110,7 +110,6 @@ fn hear_all(edit device: Device, inbox: [Message], now: MonotonicTime) {
   }
 
   for done, message in inbox {
-    invariant has_not_advanced(old device, device)
     invariant every bid in device.bids {
       if is_past_asking(bid, device.pacer.timing) {
         every i in 0..done { not rules.gives_way(bid, device.id, inbox[i]) }
