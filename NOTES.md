@@ -6,7 +6,7 @@
 - **Is "kitchen" the same name as "Kitchen"?** We say yes, since a person couldn't tell them apart by ear.
 - **Does a slowdown hold back probes that are already scheduled?** We say no, since they're for names that no holder has disputed. It delays every round of probes that's scheduled while it lasts.
 - **Should a slowdown limit the whole device's probes?** Each claim waits by itself, so 200 disputed claims send 200 probes every 5 s. They could take turns instead, and the last would wait 17 minutes.
-- **Is losing to a probe a conflict?** We say no, so a device that keeps losing probes about once a second. Counting it would slow down crowds that start together sooner.
+- **Is losing to a probe a conflict?** We say no, so a device that always loses goes on trying about once a second. If it counted, a crowd that starts together would be slowed sooner.
 - **May a set have the same name twice?** It may, so a `rename` that cuts long names short can gain one name for two things. We could pass over such an alternative, or give up.
 - **May a claim that insists keep a free name from others?** If its `rename` always offers A and B, and B is taken, it probes for both after every slowdown. When `slowdown` is shorter than `deferral` plus a round of probes, a weaker device may never get A. The defaults avoid that. We could refuse such a `Timing`.
 
