@@ -6,6 +6,7 @@ import ./contest { Contender }
 import ./messages { DeviceId }
 import ./name_set { NameSet }
 import ./pacer { Pacer }
+import ./rules
 import ./timing { Timing }
 
 // Refers to a claim, whichever names it ends up with. It only means something to the device that
@@ -33,6 +34,9 @@ pub type Bid {
 
   // It only probes for or holds names that the caller offered.
   claim if @phase is :probing(_) | :holding(_) { @alternatives.offers(@set.names) }
+
+  // Two things never get one name. That holds in every phase, since any of them may be reported.
+  claim rules.keeps_apart(@alternatives.preferred, @set.names)
 
 pub fn Bid.new(id: ClaimId, take alternatives: Alternatives, now: MonotonicTime) -> Bid {
   set = NameSet(alternatives.preferred)

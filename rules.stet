@@ -18,6 +18,19 @@ pub spec fn share_a_name(ours: [Text], theirs: [Text]) -> Bool {
   }
 }
 
+// Whether names that differ in the preferred set also differ in the same places of another.
+pub spec fn keeps_apart(preferred: [Text], names: [Text]) -> Bool {
+  opaque
+
+  names.size == preferred.size and every i in 0..names.size {
+    every j in 0..i {
+      if unicode.name_key(preferred[i]) != unicode.name_key(preferred[j]) {
+        unicode.name_key(names[i]) != unicode.name_key(names[j])
+      }
+    }
+  }
+}
+
 pub spec fn message_for(bid: Bid, sender: DeviceId, kind: Kind) -> Message {
   Message { sender, kind, names: bid.set.names }
 }

@@ -1,7 +1,7 @@
 // Alternatives that would give two things the same name.
 
-import nameclaim { Device, Rename, numbered }
-import ./helpers { at, lines, message, new_device, run_until }
+import nameclaim { Device, Rename, Timing, numbered }
+import ./helpers { at, exact, lines, message, new_device, run_until }
 
 // Returns a device that claimed the names at 0, and heard the first of them announced at 100 ms.
 fn after_a_conflict(names: [Text], take rename: Rename) -> Device {
@@ -52,4 +52,55 @@ test "a claim gives up at the tenth unusable alternative in a row" {
 test "a name that the preferred set repeats may be repeated in the same places" {
   var device = after_a_conflict(["Kitchen", "kitchen"], numbered)
   expect run_until(edit device, 850ms) == prompt_gain("Kitchen (2)+kitchen (2)")
+}
+
+// The first two of each are one name.
+const wishes: List<Text> = ["Left", "left ", "Right", "Center"]
+const spares: List<Text> = ["Café", " CAFE\u{301}", "Cafe", "Spare"]
+
+type Pick = Int where 0 <= it < 4
+type Picks = List<Pick> where 1 <= it.size <= 4
+
+fn is_one_name(a: Pick, b: Pick) -> Bool { a == b or (a < 2 and b < 2) }
+
+// Which spare an attempt gives for each wish.
+type Offer = [Pick; 4]
+type Repeats = Int where 1 <= it <= 10
+type Runs = List<(Offer, Repeats)> where it.size <= 8
+
+fn from_offers(name: Str, attempt: Int, offers: List<Offer>) -> Text? {
+  offer = try offers.get(attempt - 2)
+  spares[offer[try wishes.find_where(wish => wish == name)]]
+}
+
+test "a claim probes for just the usable sets, and gives up with the last" (
+  preferred: Picks,
+  runs: Runs,
+) {
+  names = preferred.map(wish => wishes[wish])
+  offers = runs.flat_map(((offer, repeats)) => List.filled(repeats, offer))
+  var sets: List<List<Text>> = [names], unusable = 0
+  for offer in offers {
+    if preferred.any(
+      a => preferred.any(b => is_one_name(offer[a], offer[b]) and not is_one_name(a, b))
+    ) {
+      unusable += 1
+      if unusable == 10 { break }
+    } else {
+      unusable = 0
+      sets.push(preferred.map(wish => spares[offer[wish]]))
+    }
+  }
+
+  // Every probe is disputed at once. Only the third dispute brings a slowdown.
+  var device = new_device(Timing { ..exact, conflict_limit: 3 }), now = 0s
+  _ = device.claim(names, from_offers(_, _, offers), at(now))
+  for conflicts, set in sets {
+    if conflicts >= 3 { now += 5s }
+    expect run_until(edit device, now) == ["{now.ms()} probe {set.join("+")}"]
+    _ = device.hear(message("h", :announcement, set), at(now))
+  }
+
+  expect run_until(edit device, now + 10s) == ["{now.ms()} gave_up {sets[sets.size - 1].join("+")}"]
+  expect device.next_tick() is none
 }
