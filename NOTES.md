@@ -7,7 +7,6 @@
 - **Does a slowdown hold back probes that are already scheduled?** We say no, since they're for names that no holder has disputed. It delays every round of probes that's scheduled while it lasts.
 - **Should a slowdown limit the whole device's probes?** Each claim waits by itself, so 200 disputed claims send 200 probes every 5 s. They could take turns instead, and the last would wait 17 minutes.
 - **Is losing to a probe a conflict?** We say no, so a device that always loses goes on trying about once a second. If it counted, a crowd that starts together would be slowed sooner.
-- **May a set have the same name twice?** It may, so a `rename` that cuts long names short can gain one name for two things. We could pass over such an alternative, or give up.
 - **May a claim that insists keep a free name from others?** If its `rename` always offers A and B, and B is taken, it probes for both after every slowdown. When `slowdown` is shorter than `deferral` plus a round of probes, a weaker device may never get A. The defaults avoid that. We could refuse such a `Timing`.
 
 ## Rules that must always hold
@@ -18,6 +17,7 @@
 5. A newcomer's probe never takes a name that my device holds, and is always answered.
 6. After two networks merge, each name ends up with one holder.
 7. A device that keeps meeting conflicts slows down, and doesn't flood the channel.
+8. Names that differ in my preferred set differ in every set that my device probes for or gains.
 
 ## Other rules
 - Names are the same if they differ only in case, surrounding whitespace or the encoding of an accent.

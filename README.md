@@ -56,6 +56,8 @@ This finds that Kitchen is taken, and gains "Kitchen (2)" and "Kitchen Speaker (
 
 `rename(name, attempt)` is your way to derive an alternative from a preferred name, with attempts numbered from 2. `numbered` gives "Kitchen (2)". If yours returns none, the claim ends with a `gave_up` event. A crowd that counts through the same numbers settles about one device to a round, so for hundreds of identical devices, put something of each one's own in its alternatives.
 
+An alternative is unusable if two of its names are the same, though the preferred names in those places weren't, as can happen when `rename` cuts names short. It's passed over at once, with no probe, wait or conflict. The claim gives up at the tenth in a row, and `gave_up` lists the last usable set. A preferred set may repeat a name, such as "Kitchen" and "kitchen", and its alternatives may repeat it in the same places.
+
 A holder beats a device that's still probing, and between equals the id that sorts later wins. By default, a device sends three probes 250 ms apart, and waits 5 s between attempts after 15 conflicts in a row. Holders announce every 30 s at the longest, which is how a merge is noticed. timing.stet has all the settings.
 
 ## What it needs from you
@@ -76,7 +78,7 @@ These are about the calls on a `Device`, made in any order and with any `Timing`
 - **Rivals.** When two devices that want or hold a name each hear the other's probe or announcement, they pick the same winner. The winner's claim is untouched. The loser stops holding the set, or drops its probes so far, and then either waits or looks for other names. That includes a device that has picked its names but not yet sent a probe. That covers one exchange, in which neither has moved on since it spoke.
 - **Unique names.** Two devices never hold the same name at once, if from the start each probe that one's `tick` returns reaches the other, and the answers come back before either makes another call. That's so however their timings differ, however late they tick, and whatever becomes of their other messages.
 - **Echoes.** A device's own message changes nothing and produces nothing.
-- **Sets.** A set is held whole or not at all, and has as many names as were asked for. They're the preferred ones, or what your `rename` returned for one attempt, in the same order. No two of a device's claims probe for or hold the same name.
+- **Sets.** A set is held whole or not at all, and has as many names as were asked for. They're the preferred ones, or what your `rename` returned for one attempt, in the same order. Names that differ in the preferred set differ in every set that's probed for or held. No two of a device's claims probe for or hold the same name.
 - **Defending.** A rival's probe never takes a held name, and is always answered with the whole set. A holder's announcements come due at waits that double from `announce_interval` to `max_announce_interval`, and `next_tick` is never later than anything that's due.
 - **Slowing down.** Every set that gives way to an announcement is counted as a conflict, held or not, and nothing but time clears the count. While a device is slowed, each round of probes that it schedules waits for the whole slowdown, whether that follows a new claim, a rename, a rival's probe or a rejoin. Probes that were already scheduled go on, and so do answers.
 - **Messages.** A message decodes to what was encoded.
@@ -86,7 +88,7 @@ The proofs cover calls that return, and take Stet's `unicode.name_key` as the me
 ## What's only tested
 
 - That a whole network settles on unique names after splits, merges and lost, repeated or delayed messages. Also that nobody has to give a name back on a channel that only delays messages, by less than half a `probe_interval`. Both are simulated, and haven't been run over real sockets.
-- That a claim picks the first alternative that the device isn't using, and only gives up when there are no more, and which names `gave_up` lists.
+- That a claim picks the first usable alternative that the device isn't using, without waiting for the unusable ones. Also that it gives up just when there are no more or ten in a row are unusable, and which names `gave_up` lists.
 - That the jitter is really spread out. Only its limits are proved.
 - Which spellings count as one name, the bytes on the wire, and that other packets are refused.
 

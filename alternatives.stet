@@ -1,5 +1,12 @@
 // The names that a claim tries, one set after another.
 
+import unicode
+import ./name_set { NameSet }
+import ./rules
+
+// A claim gives up when this many alternatives in a row are unusable.
+const unusable_limit = 10
+
 // Derives an alternative from a preferred name and the number of the attempt, which starts at 2.
 // It returns none when there are no more.
 pub type Rename = fn(Str, Int) -> Text?
@@ -25,9 +32,49 @@ pub spec fn Alternatives.offers(self, names: [Text]) -> Bool {
     and every i, name in @preferred { @rename(name, @attempt) == names[i] }
 }
 
+// Whether an attempt gives one name for two preferred names that differ.
+spec fn is_unusable(preferred: [Text], rename: Rename, attempt: Int) -> Bool {
+  1 < attempt <= Int.max_value() and any one in preferred {
+    any other in preferred {
+      unicode.name_key(one) != unicode.name_key(other)
+        and rename(one, attempt) is some(first)
+        and rename(other, attempt) is some(second)
+        and unicode.name_key(first) == unicode.name_key(second)
+    }
+  }
+}
+
+// Returns the next set that doesn't give two things one name, or none if the claim should give up.
+pub fn Alternatives.next_usable(edit self) -> NameSet? {
+  claim @preferred == old @preferred and identical(@rename, old @rename)
+
+  // Only unusable attempts are passed over, and only the tenth of them or the caller's function
+  // ends the search.
+  claim old @attempt < @attempt <= old @attempt + 10
+  claim every skipped in old @attempt + 1..@attempt { is_unusable(@preferred, @rename, skipped) }
+  claim if result is some(set) {
+    @offers(set.names) and rules.keeps_apart(@preferred, set.names)
+  } else {
+    (@attempt == old @attempt + 10 and is_unusable(@preferred, @rename, @attempt))
+      or (@attempt > 1 and any name in @preferred { @rename(name, @attempt) is none })
+  }
+
+  for done in 0..unusable_limit {
+    invariant @attempt == old @attempt + done
+    invariant every skipped in old @attempt + 1..=@attempt {
+      is_unusable(@preferred, @rename, skipped)
+    }
+
+    set = NameSet(try @next())
+    if set.keeps_apart(@preferred) { return set }
+  }
+
+  none
+}
+
 // Returns the preferred names first. After that every name is renamed, even one that nobody else
 // wanted, so that related names go on matching.
-pub fn Alternatives.next(edit self) -> List<Text>? {
+fn Alternatives.next(edit self) -> List<Text>? {
   // No attempt is skipped, each name keeps its place, and only the caller's function ends the
   // search.
   claim @attempt == old @attempt + 1

@@ -69,12 +69,11 @@ pub fn Bid.choose(
   // resumes later. It has enough tries to get past every name in use, if no name is offered twice.
   tries = in_use.size + 1
   for _ in 0..tries {
-    names = @alternatives.next() else {
+    @set = @alternatives.next_usable() else {
       @phase = :exhausted
       return :give_up
     }
 
-    @set = NameSet(names)
     if not in_use.has_any(@set.keys) {
       in_use.add_all(@set.keys)
       @phase = :probing(0)

@@ -4,8 +4,8 @@ import ./bid { Action, Bid, ClaimId }
 import ./messages { DeviceId, Kind, Message }
 
 // A set may be used from when it's gained until it's lost or released. After a loss, the claim goes
-// on trying. gave_up ends a claim that has run out of alternatives, and has the last set that it
-// was offered, which another of the device's claims may hold.
+// on trying. gave_up ends a claim that has run out of alternatives, and has the last usable set
+// that it was offered, which another of the device's claims may hold.
 pub type Change = gained | lost | released | gave_up
 
 // An event always carries a whole set of names, in the order of the preferred ones.

@@ -49,6 +49,21 @@ test "a claim gives up at the tenth unusable alternative in a row" {
   expect device.next_tick() is none
 }
 
+fn usable_twice(name: Str, attempt: Int) -> Text? {
+  if attempt is 11 | 21 { numbered(name, attempt) } else { "Spare" }
+}
+
+test "a usable alternative starts the count again, even if another claim has it" {
+  var device = new_device()
+  for _ in 0..4 { _ = device.claim(["Left", "Right"], usable_twice, at(0s)) }
+  expect run_until(edit device, 0s) == [
+    "0 probe Left+Right",
+    "0 probe Left (11)+Right (11)",
+    "0 probe Left (21)+Right (21)",
+    "0 gave_up Left (21)+Right (21)",
+  ]
+}
+
 test "a name that the preferred set repeats may be repeated in the same places" {
   var device = after_a_conflict(["Kitchen", "kitchen"], numbered)
   expect run_until(edit device, 850ms) == prompt_gain("Kitchen (2)+kitchen (2)")
