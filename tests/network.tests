@@ -96,6 +96,8 @@ type Network {
   in_flight: Heap<Delivery> = Heap(),
   // A faulty channel loses and repeats messages, and delays them for longer than a round of probes.
   is_faulty: Bool = false,
+  // A sound channel delays a message by less than this.
+  delay_ms: Int = 100,
   losses: Int = 0,
 }
 
@@ -121,7 +123,7 @@ fn Network.send(edit self, from: Int, output: Output) {
   for message in output.broadcasts {
     for to, node in @nodes {
       if node.segment != @nodes[from].segment { continue }
-      (copies, max_delay) = if @is_faulty { (@rng.below(3), 2000) } else { (1, 100) }
+      (copies, max_delay) = if @is_faulty { (@rng.below(3), 2000) } else { (1, @delay_ms) }
       for _ in 0..copies {
         due = @now + @rng.below(max_delay) * 1ms
         @in_flight.push(Delivery { due, to, packet: message.encode() }, is_sooner)
@@ -277,4 +279,33 @@ test "two quiet networks that merge unnoticed rename one holder of each name" {
   for edit node in network.nodes { node.segment = 0 }
   network.run_for(40s)
   expect network.names().sorted() == kitchens(6) and network.losses == 3
+}
+
+fn unchanged(name: Str, _attempt: Int) -> Text? { name }
+
+// "h" claims B at once. After the pause "z" claims A and B, and insists. "a" has no claim yet.
+fn with_an_insistent_claim(seed: Int, timing: Timing, pause: Duration) -> Network {
+  var network = Network { rng: random.new(seed), delay_ms: 6 }
+  for id in ["h", "z", "a"] {
+    device = Device(id, random.new(network.rng.next()), timing)
+    network.nodes.push(Node { device, timing, lateness: 0s, segment: 0 })
+  }
+
+  network.claim(0, ["B"])
+  network.run_for(pause)
+  edit insister = network.nodes[1]
+  insister.claims.push(insister.device.claim(["A", "B"], unchanged, network.now))
+  network
+}
+
+fn Network.holdings(self) -> List<Text> {
+  @nodes.flat_map(node => node.held.map((_, names) => "{node.device.id} has {names.join("+")}"))
+}
+
+test "on a slow channel, a claim that insists on a taken name leaves the free one to others" {
+  var network = with_an_insistent_claim(each(0..20), Timing { probe_interval: 5s }, 30s)
+  network.run_for(30s)
+  network.claim(2, ["A"])
+  network.run_for(60s)
+  expect network.holdings() == ["h has B", "a has A"] and network.losses == 0
 }

@@ -125,6 +125,48 @@ test "probes that are already under way when a slowdown starts go on" {
   expect run_until(edit device, 500ms) == ["250 probe Hall", "500 probe Hall"]
 }
 
+const slow_channel = Timing { ..exact, probe_interval: 5s, conflict_limit: 1 }
+
+// Returns a device that claimed Barn at 0, and heard it announced at 1 s.
+fn after_losing_barn(timing: Timing) -> Device {
+  var device = new_device(timing)
+  _ = device.claim(["Barn"], numbered, at(0s))
+  _ = run_until(edit device, 1s)
+  _ = device.hear(message("z", :announcement, ["Barn"]), at(1s))
+  device
+}
+
+test "on a slow channel, a slowed device waits for longer than a rival's round of probes" {
+  var device = after_losing_barn(slow_channel)
+  expect run_until(edit device, 37s)
+    == [22, 27, 32].map(second => "{second}000 probe Barn (2)")
+      + ["37000 announcement Barn (2)", "37000 gained Barn (2)"]
+}
+
+test "on a slow channel, a slowdown lasts for that longer wait and the quiet period" {
+  (start, first_probe) = each((31_000, 52_000), (31_999, 52_999), (32_000, 32_000))
+  var device = after_losing_barn(slow_channel)
+  _ = run_until(edit device, start * 1ms)
+  _ = device.claim(["Shed"], numbered, at(start * 1ms))
+  expect run_until(edit device, 60s).first_where(line => line.ends_with("Shed"))
+    == "{first_probe} probe Shed"
+}
+
+test "a slowdown that's long enough for a rival isn't made longer" {
+  (timing, second) =
+    each((Timing { ..slow_channel, slowdown: 60s }, 61), (Timing { ..exact, conflict_limit: 1 }, 6))
+
+  var device = after_losing_barn(timing)
+  expect run_until(edit device, 1s * second) == ["{second}000 probe Barn (2)"]
+}
+
+test "a search among the device's own names pauses for just the slowdown on a slow channel" {
+  var device = new_device(slow_channel)
+  _ = device.claim(["A (2)"], numbered, at(0s))
+  _ = device.claim(["A", "A (2)"], numbered, at(0s))
+  expect run_until(edit device, 5s).last() == "5000 probe A (3)+A (2) (3)"
+}
+
 type Restart = rejoined | renamed | deferred
 
 test "devices that start over together spread their probes, whether or not they're slowed" {
