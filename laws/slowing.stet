@@ -25,6 +25,42 @@ pub fn repeated_conflicts_slow_a_device(
   pacer.start_delay(times[times.size - 1]) >= timing.slowdown
 }
 
+// A device's probe makes a rival with the same timing defer, and the device then waits out a
+// slowdown. If the rival ticks on time and nobody else objects, it holds the names by the end.
+pub fn a_slowdown_leaves_a_rival_time_to_gain(
+  edit slowed: Pacer,
+  edit unslowed: Pacer,
+  edit bid: Bid,
+  stronger: DeviceId,
+  weaker: DeviceId,
+  start: MonotonicTime,
+) -> Bool {
+  proved require stronger > weaker and slowed.timing == unslowed.timing
+  proved require slowed.is_slowed(start) and not unslowed.is_slowed(start)
+  proved require is_probing_unslowed(bid, unslowed.timing, start) and not bid.set.names.is_empty()
+
+  claim result
+
+  timing = unslowed.timing
+  next_probe = start + slowed.start_delay(start)
+  prober = Contender { device: stronger, is_holder: false }
+  _ = bid.meet(weaker, prober, bid.set, edit unslowed, start)
+  spec resumed = bid.due
+  for sent in 0..timing.probe_count {
+    invariant bid.phase == :probing(sent) and bid.due <= resumed + timing.probe_interval * sent
+
+    _ = bid.tick(timing, bid.due)
+  }
+
+  bid.due <= next_probe and bid.tick(timing, bid.due) == :gain
+}
+
+// The bid may have just sent a probe, or just deferred, but has no wait left from a slowdown.
+spec fn is_probing_unslowed(bid: Bid, timing: Timing, now: MonotonicTime) -> Bool {
+  bid.phase is :probing(_)
+    and bid.due <= now + max(timing.probe_interval, timing.deferral + timing.max_jitter)
+}
+
 // A neighbor keeps its own count of a device's conflicts in a row. Once that reaches the limit, it
 // expects a whole slowdown without a probe after each rejoin, and after each conflict that leaves
 // no other claim still probing.

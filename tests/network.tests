@@ -309,3 +309,23 @@ test "on a slow channel, a claim that insists on a taken name leaves the free on
   network.run_for(60s)
   expect network.holdings() == ["h has B", "a has A"] and network.losses == 0
 }
+
+// Each max_jitter is well below quiet_period, so that the conflicts of "z" make one row.
+test "a claim that insists leaves the free name to a rival with the same timing" (seed: u32) {
+  set_time_limit(120s)
+  var rng = random.new(seed)
+  timing = Timing {
+    max_jitter: rng.below(4) * 1s,
+    probe_count: rng.between(1, 5),
+    probe_interval: rng.between(1, 100) * 100ms,
+    deferral: rng.between(1, 100) * 100ms,
+    conflict_limit: rng.between(1, 15),
+    slowdown: rng.between(1, 100) * 100ms,
+  }
+
+  var network = with_an_insistent_claim(seed, timing, 1m)
+  network.run_for(rng.below(120_000) * 1ms)
+  network.claim(2, ["A"])
+  network.run_for(3m)
+  expect network.holdings() == ["h has B", "a has A"] and network.losses == 0
+}
