@@ -7,7 +7,6 @@
 - **Does a slowdown hold back probes that are already scheduled?** We say no, since they're for names that no holder has disputed. It delays every round of probes that's scheduled while it lasts.
 - **Should a slowdown limit the whole device's probes?** Each claim waits by itself, so 200 disputed claims send 200 probes every 5 s. They could take turns instead, and the last would wait 17 minutes.
 - **Is losing to a probe a conflict?** We say no, so a device that always loses goes on trying about once a second. If it counted, a crowd that starts together would be slowed sooner.
-- **May a claim that insists keep a free name from others?** If its `rename` always offers A and B, and B is taken, it probes for both after every slowdown. When `slowdown` is shorter than `deferral` plus a round of probes, a weaker device may never get A. The defaults avoid that. We could refuse such a `Timing`.
 
 ## Rules that must always hold
 1. My device never uses a name until all its probes for it have gone uncontested.
@@ -18,6 +17,7 @@
 6. After two networks merge, each name ends up with one holder.
 7. A device that keeps meeting conflicts slows down, and doesn't flood the channel.
 8. Names that differ in my preferred set differ in every set that my device probes for or gains.
+9. A slowed device's wait is always long enough for an unslowed rival with the same timing to defer and finish a round of probes.
 
 ## Other rules
 - Names are the same if they differ only in case, surrounding whitespace or the encoding of an accent.
@@ -26,7 +26,7 @@
 - A device that loses to a probe waits a second and tries the same names again. Only a holder's announcement makes it rename, and only that counts toward a slowdown.
 - A device that has sent its last probe repeats it in answer to each weaker probe, even during a slowdown. That doesn't delay its own claim.
 - Each set that gives way to an announcement counts as one conflict, whether it was held or only probed for.
-- A slowdown covers all of a device's claims, but not its defending. Rejoining or releasing doesn't end it. It ends after 15 s without a conflict: its own 5 s wait, and the 10 s of quiet that ends any row of conflicts.
+- A slowdown covers all of a device's claims, but not its defending. Rejoining or releasing doesn't end it. It ends when a slowed device's wait and then `quiet_period` have passed without a conflict, which is 15 s by default.
 - If two claims on one device want a name, the one that's already after it keeps it, and the other takes an alternative. If its alternatives repeat a name, the search may pause for 5 s at a time.
 - A device broadcasts a goodbye whenever it stops holding a set. Other devices ignore it, so it's only for programs that list names.
 - Releasing a claim that holds nothing gives no broadcast and no event.

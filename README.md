@@ -60,6 +60,8 @@ An alternative is unusable if two of its names are the same, though the preferre
 
 A holder beats a device that's still probing, and between equals the id that sorts later wins. By default, a device sends three probes 250 ms apart, and waits 5 s between attempts after 15 conflicts in a row. Holders announce every 30 s at the longest, which is how a merge is noticed. timing.stet has all the settings.
 
+That slowed wait is the longer of `slowdown` and `deferral + max_jitter + probe_interval * (probe_count + 1)`, with jitter added. So on a slow channel it grows, to let a weaker rival finish its probes.
+
 ## What it needs from you
 
 - **A different id for each device.** Two with the same id take each other's messages for echoes.
@@ -80,7 +82,8 @@ These are about the calls on a `Device`, made in any order and with any `Timing`
 - **Echoes.** A device's own message changes nothing and produces nothing.
 - **Sets.** A set is held whole or not at all, and has as many names as were asked for. They're the preferred ones, or what your `rename` returned for one attempt, in the same order. Names that differ in the preferred set differ in every set that's probed for or held. No two of a device's claims probe for or hold the same name.
 - **Defending.** A rival's probe never takes a held name, and is always answered with the whole set. A holder's announcements come due at waits that double from `announce_interval` to `max_announce_interval`, and `next_tick` is never later than anything that's due.
-- **Slowing down.** Every set that gives way to an announcement is counted as a conflict, held or not, and nothing but time clears the count. While a device is slowed, each round of probes that it schedules waits for the whole slowdown, whether that follows a new claim, a rename, a rival's probe or a rejoin. Probes that were already scheduled go on, and so do answers.
+- **Slowing down.** Every set that gives way to an announcement is counted as a conflict, held or not, and nothing but time clears the count. While a device is slowed, each round of probes that it schedules keeps the whole slowed wait given above, whether that follows a new claim, a rename, a rival's probe or a rejoin. Probes that were already scheduled go on, and so do answers.
+- **Time for a rival.** That wait is long enough for a rival with the same timing to defer, send all its probes and gain its set. That's counted from when the rival hears the probe, and supposes that it ticks on time, hears no other objection, and is neither slowed nor still keeping a slowed wait.
 - **Messages.** A message decodes to what was encoded.
 
 The proofs cover calls that return, and take Stet's `unicode.name_key` as the meaning of "the same name". They stop at the `Output`, so they can't show that you send it.
@@ -89,6 +92,7 @@ The proofs cover calls that return, and take Stet's `unicode.name_key` as the me
 
 - That a whole network settles on unique names after splits, merges and lost, repeated or delayed messages. Also that nobody has to give a name back on a channel that only delays messages, by less than half a `probe_interval`. Both are simulated, and haven't been run over real sockets.
 - That a claim picks the first usable alternative that the device isn't using, without waiting for the unusable ones. Also that it gives up just when there are no more or ten in a row are unusable, and which names `gave_up` lists.
+- That on a network whose devices share a timing, a claim that insists on a partly taken set leaves the free name to a weaker device.
 - That the jitter is really spread out. Only its limits are proved.
 - Which spellings count as one name, the bytes on the wire, and that other packets are refused.
 

@@ -2,7 +2,7 @@
 // share the channel.
 
 import random
-import ./timing { Timing }
+import ./timing { Timing, slowed_wait }
 
 pub type Pacer {
   pub readonly timing: Timing,
@@ -22,7 +22,7 @@ pub fn Pacer.note_conflict(edit self, now: MonotonicTime) {
   if @conflicts < @timing.conflict_limit { @conflicts += 1 }
 
   // The silence that a slowdown enforces isn't a sign that the channel has calmed down.
-  enforced = if @conflicts >= @timing.conflict_limit { @timing.slowdown } else { 0s }
+  enforced = if @conflicts >= @timing.conflict_limit { slowed_wait(@timing) } else { 0s }
   @forget_at = now + enforced + @timing.quiet_period
 }
 
@@ -32,11 +32,11 @@ pub fn Pacer.is_slowed(self, now: MonotonicTime) -> Bool {
 
 pub fn Pacer.start_delay(edit self, now: MonotonicTime) -> Duration {
   claim if @is_slowed(now) {
-    result >= @timing.slowdown
+    result >= slowed_wait(@timing)
   } else {
     0s <= result <= @timing.max_jitter
   }
 
   jitter = @rng.between(0, @timing.max_jitter.micros()) * 1us
-  if @is_slowed(now) { @timing.slowdown + jitter } else { jitter }
+  if @is_slowed(now) { slowed_wait(@timing) + jitter } else { jitter }
 }

@@ -83,10 +83,16 @@ pub spec fn is_in_use(bid: Bid, in_use: Set<Text>) -> Bool {
 
 // Slowing down
 
+// This isn't a spec function, since the laws call it too.
+pub fn slowed_wait(timing: Timing) -> Duration {
+  probes = timing.probe_interval * timing.probe_count + timing.probe_interval
+  max(timing.slowdown, timing.deferral + timing.max_jitter + probes)
+}
+
 // The least that a round of probes has to wait, if it's scheduled now.
 pub spec fn enforced_wait(pacer: Pacer, now: MonotonicTime) -> Duration {
   is_slowed = pacer.conflicts >= pacer.timing.conflict_limit and now < pacer.forget_at
-  if is_slowed { pacer.timing.slowdown } else { 0s }
+  if is_slowed { slowed_wait(pacer.timing) } else { 0s }
 }
 
 pub spec fn keeps_conflicts(before: Pacer, after: Pacer) -> Bool {
@@ -105,7 +111,7 @@ pub spec fn has_counted(before: Pacer, after: Pacer, count: Int, now: MonotonicT
   if now == MonotonicTime.distant_future() { return after.conflicts >= 1 }
 
   row = count + if now < before.forget_at { before.conflicts } else { 0 }
-  wait = if row >= timing.conflict_limit { timing.slowdown } else { 0s }
+  wait = if row >= timing.conflict_limit { slowed_wait(timing) } else { 0s }
   after.conflicts == min(row, timing.conflict_limit)
     and after.forget_at == now + wait + timing.quiet_period
 }

@@ -1,7 +1,7 @@
 // How long a device waits between its steps.
 
 // The defaults suit a local network. On a slower channel, raise probe_interval above the time that
-// a message and its answer take, and keep slowdown above deferral plus a whole round of probes.
+// a message and its answer take.
 pub data Timing {
   // A random wait of up to this long comes before the first probe, so that devices that are
   // switched on together don't all speak at once.
@@ -12,8 +12,9 @@ pub data Timing {
   // After losing to a rival's probe, a device waits this long and then tries the same names again.
   // By then the rival either defends them or has gone.
   deferral: Duration = 1s,
-  // After conflict_limit conflicts in a row, each round of probes waits for slowdown as well. The
-  // row ends when quiet_period passes without a conflict, not counting that wait.
+  // After conflict_limit conflicts in a row, each round of probes waits for slowdown as well, or
+  // for longer if a rival would need it (see slowed_wait). The row ends when quiet_period passes
+  // without a conflict, not counting that wait.
   conflict_limit: Int = 15,
   slowdown: Duration = 5s,
   quiet_period: Duration = 10s,
@@ -29,3 +30,10 @@ pub data Timing {
     and 0s < slowdown
     and quiet_period > 0s
     and 0s < announce_interval <= max_announce_interval
+
+// How long a slowed device waits before a round of probes, apart from jitter. A weaker rival starts
+// over at each round, so it needs time to finish in between, or it would never get a free name.
+pub fn slowed_wait(timing: Timing) -> Duration {
+  round = timing.probe_interval * timing.probe_count
+  max(timing.slowdown, timing.deferral + timing.max_jitter + round + timing.probe_interval)
+}

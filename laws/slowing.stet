@@ -22,7 +22,7 @@ pub fn repeated_conflicts_slow_a_device(
     pacer.note_conflict(now)
   }
 
-  pacer.start_delay(times[times.size - 1]) >= timing.slowdown
+  pacer.start_delay(times[times.size - 1]) >= rules.slowed_wait(timing)
 }
 
 // A device's probe makes a rival with the same timing defer, and the device then waits out a
@@ -78,13 +78,14 @@ type Neighbor {
 spec fn knows_of_row(pacer: Pacer, conflicts: Int, row_ends: MonotonicTime) -> Bool {
   limit = pacer.timing.conflict_limit
   pacer.conflicts >= min(conflicts, limit)
-    and pacer.forget_at >= row_ends + if conflicts >= limit { pacer.timing.slowdown } else { 0s }
+    and pacer.forget_at
+      >= row_ends + if conflicts >= limit { rules.slowed_wait(pacer.timing) } else { 0s }
 }
 
 spec fn is_quiet(device: Device, now: MonotonicTime, end: MonotonicTime) -> Bool {
   device.pacer.conflicts >= device.pacer.timing.conflict_limit
     and end <= device.pacer.forget_at
-    and end <= now + device.pacer.timing.slowdown
+    and end <= now + rules.slowed_wait(device.pacer.timing)
     and every bid in device.bids {
       if bid.phase is :probing(sent) { sent == 0 and bid.due >= end }
     }
@@ -127,7 +128,7 @@ fn Neighbor.listen(edit self, call: Call, now: MonotonicTime) -> Bool {
   is_probing = @device.bids.any(bid => bid.phase is :probing(_))
   if @conflicts >= timing.conflict_limit
       and (call is :rejoin or (conflicts > 0 and not is_probing)) {
-    @quiet_until = now + timing.slowdown
+    @quiet_until = now + rules.slowed_wait(timing)
   }
 
   not is_early

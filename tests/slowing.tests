@@ -160,6 +160,27 @@ test "a slowdown that's long enough for a rival isn't made longer" {
   expect run_until(edit device, 1s * second) == ["{second}000 probe Barn (2)"]
 }
 
+test "the longer wait allows for a rival's jitter, and has its own added" {
+  var waits = List<Duration>()
+  for seed in 0..100 {
+    var device = Device("m", random.new(seed), Timing { ..slow_channel, max_jitter: 2s })
+    _ = device.claim(["Barn"], numbered, at(0s))
+    _ = device.tick(at(0s))
+    _ = device.hear(message("z", :announcement, ["Barn"]), at(0s))
+    _ = device.tick(at(0s))
+    waits.push((device.next_tick() else panic("it has a claim")) - at(0s))
+  }
+
+  expect waits.all(wait => 23s <= wait <= 25s)
+  expect waits.any(wait => wait < 23.2s) and waits.any(wait => wait > 24.8s)
+}
+
+test "the largest probe_count makes a slowdown endless, and doesn't overflow" {
+  var device = after_losing_barn(Timing { ..slow_channel, probe_count: Int.max_value() })
+  expect run_until(edit device, 24h) == []
+  expect device.next_tick() == MonotonicTime.distant_future()
+}
+
 test "a search among the device's own names pauses for just the slowdown on a slow channel" {
   var device = new_device(slow_channel)
   _ = device.claim(["A (2)"], numbered, at(0s))
