@@ -314,6 +314,9 @@ test "on a slow channel, a claim that insists on a taken name leaves the free on
 test "a claim that insists leaves the free name to a rival with the same timing" (seed: u32) {
   set_time_limit(120s)
   var rng = random.new(seed)
+
+  // Each announcement of B restarts the wait of "z", so frequent ones could hide a short wait.
+  (announce_interval, max_announce_interval) = if rng.below(2) == 0 { (1s, 30s) } else { (1h, 1h) }
   timing = Timing {
     max_jitter: rng.below(4) * 1s,
     probe_count: rng.between(1, 5),
@@ -321,6 +324,8 @@ test "a claim that insists leaves the free name to a rival with the same timing"
     deferral: rng.between(1, 100) * 100ms,
     conflict_limit: rng.between(1, 15),
     slowdown: rng.between(1, 100) * 100ms,
+    announce_interval,
+    max_announce_interval,
   }
 
   var network = with_an_insistent_claim(seed, timing, 1m)
