@@ -71,6 +71,18 @@ That slowed wait is the longer of `slowdown` and `deferral + max_jitter + probe_
 
 Each call looks at all the device's claims. With 10,000 of them, `hear` takes under 0.1 ms. Claims that prefer the same name each count past the others, so 1,000 of those make one `tick` take 65 ms, and 10,000 make it take 7 s.
 
+## Where a free name can still be kept from a device
+
+A claim insists if its `rename` keeps offering the same names. If one of them is taken, it goes on probing for the whole set, and each probe makes a weaker device that wants one of the others start over. The slowed wait leaves that device time to finish, but a device can't know its neighbors' timings. So the weaker one may still get no name, and no event, if:
+
+- **Its timing is slower than the insisting device's.** Give every device the same timing, or a `slowdown` that's as long as the longest slowed wait among them.
+- **It's slowed itself,** as when another of its own claims keeps meeting conflicts.
+- **Several claims insist,** each on a different name of its set. Each waits by itself, so together they may leave no gap that's long enough.
+- **The insisting device never slows down,** because its conflicts come at least `quiet_period` apart, or its `conflict_limit` is never reached.
+- **It ticks so late** that its round of probes outlasts the wait.
+
+A claim that insists also keeps its free names from the other claims on its own device, which look for alternatives.
+
 ## What's proved
 
 These are about the calls on a `Device`, made in any order and with any `Timing`. Each call's claims are in nameclaim.stet, in words that rules.stet defines, and those about several calls are in laws/.
