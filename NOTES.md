@@ -1,12 +1,7 @@
 # Notes
 
 ## Open questions
-- **Does a probe that loses the comparison contest a claim?** We say no. If it did, two simultaneous claimants would both back off, and there would be no winner.
-- **Is this meant to speak multicast DNS?** We say no. It borrows the ideas and the timing of RFC 6762, sections 8 and 9, but has its own messages.
-- **Is "kitchen" the same name as "Kitchen"?** We say yes, since a person couldn't tell them apart by ear.
-- **Does a slowdown hold back probes that are already scheduled?** We say no, since they're for names that no holder has disputed. It delays every round of probes that's scheduled while it lasts.
-- **Should a slowdown limit the whole device's probes?** Each claim waits by itself, so 200 disputed claims send 200 probes every 5 s. They could take turns instead, and the last would wait 17 minutes.
-- **Is losing to a probe a conflict?** We say no, so a device that always loses goes on trying about once a second. If it counted, a crowd that starts together would be slowed sooner.
+None.
 
 ## Rules that must always hold
 1. My device never uses a name until all its probes for it have gone uncontested.
@@ -23,10 +18,12 @@
 - Names are the same if they differ only in case, surrounding whitespace or the encoding of an accent.
 - A conflict over one name renames every name in its set, so that they go on matching.
 - A renamed set keeps its new names, even if the preferred ones become free.
+- A probe that loses the comparison doesn't contest a claim.
 - A device that loses to a probe waits a second and tries the same names again. Only a holder's announcement makes it rename, and only that counts toward a slowdown.
 - A device that has sent its last probe repeats it in answer to each weaker probe, even during a slowdown. That doesn't delay its own claim.
 - Each set that gives way to an announcement counts as one conflict, whether it was held or only probed for.
 - A slowdown covers all of a device's claims, but not its defending. Rejoining or releasing doesn't end it. It ends when a slowed device's wait and then `quiet_period` have passed without a conflict, which is 15 s by default.
-- If two claims on one device want a name, the one that's already after it keeps it, and the other takes an alternative. If its alternatives repeat a name, the search may pause for 5 s at a time.
+- During a slowdown each claim waits by itself, so by default 200 disputed claims send 200 probes every 5 s.
+- If two claims on one device want a name, the one that's already after it keeps it, and the other takes an alternative. If different attempts offer the same name, the search may pause for `slowdown` at a time, even where a slowed device's wait is longer.
 - A device broadcasts a goodbye whenever it stops holding a set. Other devices ignore it, so it's only for programs that list names.
 - Releasing a claim that holds nothing gives no broadcast and no event.

@@ -1,6 +1,6 @@
 # nameclaim
 
-A Stet package that lets devices on a shared channel claim unique names without a server. A device probes for a set of names, announces and defends them, and renames if someone else has one, even after two networks merge. It does no input or output: you give it messages, the time and random numbers, and it returns broadcasts and events.
+A Stet package that lets devices on a shared channel claim unique names without a server. A device probes for a set of names, announces and defends them, and renames if someone else has one, even after two networks merge. It does no input or output: you give it messages, the time and random numbers, and it returns broadcasts and events. It borrows ideas and timing from multicast DNS (RFC 6762), but has its own messages and doesn't speak that protocol.
 
     stet add PATH/TO/nameclaim local/nameclaim
 
