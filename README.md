@@ -104,7 +104,7 @@ The proofs cover calls that return, and take Stet's `unicode.name_key` as the me
 
 - That a whole network settles on unique names after splits, merges and lost, repeated or delayed messages. Also that nobody has to give a name back on a channel that only delays messages, by less than half a `probe_interval`. Both are simulated, and haven't been run over real sockets.
 - That a claim picks the first usable alternative that the device isn't using, without waiting for the unusable ones. Also that it gives up just when there are no more or ten in a row are unusable, and which names `gave_up` lists.
-- That on a network whose devices share a timing, a claim that insists on a partly taken set leaves the free name to a weaker device.
+- That a weaker device really gets the free name of a partly taken set that one claim insists on. That's simulated with three devices that share a timing.
 - That the jitter is really spread out. Only its limits are proved.
 - Which spellings count as one name, the bytes on the wire, and that other packets are refused.
 
