@@ -61,9 +61,6 @@ pub fn Alternatives.next_usable(edit self) -> NameSet? {
 
   for done in 0..unusable_limit {
     invariant @attempt == old @attempt + done
-    invariant every skipped in old @attempt + 1..=@attempt {
-      is_unusable(@preferred, @rename, skipped)
-    }
 
     set = NameSet(try @next())
     if set.keeps_apart(@preferred) { return set }

@@ -123,7 +123,7 @@ pub fn names_are_held_only_after_uncontested_probes(
   var probes = 0, last_probe = start
   for (step, now) in steps {
     invariant if bid.phase is :probing(sent) { sent <= probes }
-    invariant probes >= 0
+    invariant probes >= 0  // The proof needs a long search without this.
     invariant if bid.phase is :probing(_) and probes > 0 {
       bid.due >= last_probe + timing.probe_interval
     }
