@@ -13,6 +13,9 @@ None.
 7. A device that keeps meeting conflicts slows down, and doesn't flood the channel.
 8. Names that differ in my preferred set differ in every set that my device probes for or gains.
 9. A slowed device's wait is always long enough for an unslowed rival with the same timing to defer and finish a round of probes.
+10. The directory lists only whole sets that another device announced, and never one that has expired or that I've since heard it withdraw.
+11. A claim never gives up on the directory's word alone.
+12. However many roll calls arrive, a held set's routine announcements are at least `announce_interval` apart.
 
 ## Other rules
 - Names are the same if they differ only in case, surrounding whitespace or the encoding of an accent.
@@ -22,8 +25,13 @@ None.
 - A device that loses to a probe waits a second and tries the same names again. Only a holder's announcement makes it rename, and only that counts toward a slowdown.
 - A device that has sent its last probe repeats it in answer to each weaker probe, even during a slowdown. That doesn't delay its own claim.
 - Each set that gives way to an announcement counts as one conflict, whether it was held or only probed for.
-- A slowdown covers all of a device's claims, but not its defending. Rejoining or releasing doesn't end it. It ends when a slowed device's wait and then `quiet_period` have passed without a conflict, which is 15 s by default.
+- A slowdown covers all of a device's claims, but not its defending or its announcements. Rejoining or releasing doesn't end it. It ends when a slowed device's wait and then `quiet_period` have passed without a conflict, which is 15 s by default.
 - During a slowdown each claim waits by itself, so by default 200 disputed claims send 200 probes every 5 s.
 - If two claims on one device want a name, the one that's already after it keeps it, and the other takes an alternative. If different attempts offer the same name, the search may pause for `slowdown` at a time, even where a slowed device's wait is longer.
-- A device broadcasts a goodbye whenever it stops holding a set. Other devices ignore it, so it's only for programs that list names.
+- A device broadcasts a goodbye whenever it stops holding a set. Other devices drop that set from their directories, and their claims carry on as they were.
 - Releasing a claim that holds nothing gives no broadcast and no event.
+- An alternative that repeats the preferred names is still an alternative, so the directory can skip it.
+- A claim that goes back to a skipped alternative picks it in the same tick. Its first probe still waits for jitter and any slowdown, and it still passes over names that the device is using.
+- Each held set draws its own jitter for each roll call.
+- A set that's lost and gained again is announced on gaining, however recently it was announced before the loss.
+- Expired entries don't count toward the directory's 10,000. Of the others, the one "heard first" is the one that was passed to `hear` first.
