@@ -11,6 +11,7 @@ import random
 import ./alternatives { Alternatives }
 import ./bid as bids { Bid }
 import ./contest { Contender }
+import ./directory as directories { Directory }
 import ./messages
 import ./name_set { NameSet }
 import ./output as outputs { report }
@@ -21,6 +22,7 @@ import ./timing as timings
 pub type Change = outputs.Change
 pub type ClaimId = bids.ClaimId
 pub type DeviceId = messages.DeviceId
+pub type Entry = directories.Entry
 pub type Event = outputs.Event
 pub type Kind = messages.Kind
 pub type Message = messages.Message
@@ -35,6 +37,7 @@ pub type Device {
   pub readonly id: DeviceId,
   internal readonly pacer: Pacer,
   internal readonly bids: List<Bid>,
+  internal readonly directory: Directory,
   claims_made: Int,
 }
   // No two claims ever get the same id.
@@ -63,7 +66,7 @@ pub fn Device.new(take id: DeviceId, take rng: random.Rng, timing: Timing = Timi
   claim result.id == old id and result.pacer.timing == timing
   claim result.bids.is_empty() and result.pacer.conflicts == 0
 
-  Device { id, pacer: Pacer(timing, rng), bids: [], claims_made: 0 }
+  Device { id, pacer: Pacer(timing, rng), bids: [], directory: Directory(), claims_made: 0 }
 }
 
 // Starts to claim a set of related names. Don't use them until an event says that they're gained.
@@ -110,10 +113,18 @@ pub fn Device.hear(edit self, message: Message, now: MonotonicTime) -> Output {
   claim rules.has_counted(old @pacer, @pacer, rules.conflicts(before, @id, message), now)
 
   var output = Output {}
-  if message.sender == @id or message.kind is :goodbye { return output }
+  if message.sender == @id { return output }
+
+  names = NameSet(message.names)
+  if message.kind is :announcement {
+    @directory.record(message.sender, names, @pacer.timing, now)
+  } else {
+    @directory.withdraw(message.sender, names)
+  }
+
+  if message.kind is :goodbye { return output }
 
   rival = Contender { device: message.sender, is_holder: message.kind is :announcement }
-  names = NameSet(message.names)
   for done, edit bid in @bids {
     spec seen = before[..done]
 
@@ -261,7 +272,7 @@ pub fn Device.release(edit self, claim_id: ClaimId) -> Output {
 
 // Call this when the device joins another network, or may have missed messages while it slept or
 // its link was down. It loses its names and probes for them as a newcomer, so that it doesn't take
-// one from a device that's using it.
+// one from a device that's using it. It also empties its directory.
 pub fn Device.rejoin(edit self, now: MonotonicTime) -> Output {
   spec held = (old @bids).filter(bid => bid.phase is :holding(_))
 
@@ -273,6 +284,7 @@ pub fn Device.rejoin(edit self, now: MonotonicTime) -> Output {
   claim result.broadcasts == held.map(bid => rules.message_for(bid, @id, :goodbye))
   claim result.events == held.map(bid => rules.event_for(bid, :lost))
 
+  @directory = Directory()
   var output = Output {}
   for edit bid in @bids {
     if bid.reprobe(edit @pacer, now) is some(action) { report(edit output, @id, bid, action) }
@@ -304,3 +316,7 @@ pub fn Device.held_names(self, claim_id: ClaimId) -> List<Text>? {
   bid = try @bids.first_where(each => each.id == claim_id and each.is_held())
   bid.set.names
 }
+
+// The sets that other devices hold, as far as this one has heard, sorted by id and then by first
+// name.
+pub fn Device.entries(self, now: MonotonicTime) -> List<Entry> { @directory.entries(now) }

@@ -27,3 +27,8 @@ pub fn run_until(edit device: Device, end: Duration) -> List<Text> {
 
   log
 }
+
+// Returns a line for each entry in the device's directory.
+pub fn listed(device: Device, elapsed: Duration) -> List<Text> {
+  device.entries(at(elapsed)).map(entry => "{entry.device} has {entry.names.join("+")}")
+}

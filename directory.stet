@@ -1,0 +1,79 @@
+// What a device has overheard about who holds which names.
+
+import ./messages { DeviceId }
+import ./name_set { NameSet }
+import ./timing { Timing }
+
+// Another device, and a whole set of names, spelled as it announced them.
+pub data Entry { device: DeviceId, names: List<Text> }
+
+pub data Listing { device: DeviceId, set: NameSet, expires: MonotonicTime }
+
+fn Listing.is_live(self, now: MonotonicTime) -> Bool { now < @expires }
+
+// An expired listing is only hidden, and stays until it's replaced. Sweeping them out would make
+// the first message after a long silence slow.
+pub type Directory {
+  // Each has a serial number, in the order that they were heard.
+  pub readonly listings: Map<Int, Listing>,
+  next_serial: Int,
+  // For each name's key, the devices that announced it and the serial numbers of their listings.
+  index: Map<Text, Map<DeviceId, Int>>,
+}
+
+pub fn Directory.new() -> Directory { Directory { listings: Map(), next_serial: 0, index: Map() } }
+
+// Removes each of a device's listings that shares a name with the set.
+pub fn Directory.withdraw(edit self, device: DeviceId, set: NameSet) {
+  for key in set.keys {
+    if @serial_of(key, device) is some(serial) { @remove(serial) }
+  }
+}
+
+// Lists an announced set, in place of any of the device's that share a name with it.
+pub fn Directory.record(
+  edit self,
+  device: DeviceId,
+  set: NameSet,
+  timing: Timing,
+  now: MonotonicTime,
+) {
+  if set.names.is_empty() { return }
+
+  @withdraw(device, set)
+  @add(Listing { device, set, expires: now + timing.max_announce_interval * 3 })
+}
+
+pub fn Directory.entries(self, now: MonotonicTime) -> List<Entry> {
+  var entries = List<Entry>()
+  for _, listing in @listings {
+    if listing.is_live(now) {
+      entries.push(Entry { device: listing.device, names: listing.set.names })
+    }
+  }
+
+  // No two of a device's sets have the same first name, so the later names never decide.
+  entries.sort_by(entry => (entry.device[..], entry.names[..]))
+  entries
+}
+
+fn Directory.serial_of(self, key: Text, device: DeviceId) -> Int? {
+  holders = try @index.get(key)
+  try holders.get(device)
+}
+
+fn Directory.add(edit self, take listing: Listing) {
+  serial = @next_serial
+  @next_serial += 1
+  for key in listing.set.keys { @index.get_or_insert(key, Map()).put(listing.device, serial) }
+  @listings[serial] = listing
+}
+
+fn Directory.remove(edit self, serial: Int) {
+  listing = @listings.swap_remove(serial) else panic("only a listing's serial number is passed")
+  for key in listing.set.keys {
+    edit holders = @index.get(key) else panic("every listed name is in the index")
+    holders.swap_remove(listing.device)
+    if holders.is_empty() { @index.swap_remove(key) }
+  }
+}

@@ -1,0 +1,69 @@
+// What a device with the id "m" remembers of the messages that it overhears.
+
+import nameclaim { Device, Kind, Timing }
+import ./helpers { at, exact, lines, listed, message, new_device }
+
+fn overhear(edit device: Device, sender: Str, kind: Kind, names: [Text], elapsed: Duration = 0s) {
+  expect lines(device.hear(message(sender, kind, names), at(elapsed))) == []
+}
+
+test "a device with no claims lists what it hears, until that expires without a tick" {
+  var device = new_device()
+  overhear(edit device, "b", :announcement, ["Hall", "hall.local"])
+  overhear(edit device, "a", :announcement, ["Shed"], 1s)
+  expect listed(device, each(1s, 89_999ms)) == ["a has Shed", "b has Hall+hall.local"]
+  expect device.next_tick() is none
+  expect listed(device, 90s) == ["a has Shed"]
+}
+
+test "an entry lasts for three of the device's own longest waits after its last announcement" {
+  var device = new_device(Timing { ..exact, max_announce_interval: 2s })
+  overhear(edit device, "a", :announcement, ["Shed"])
+  overhear(edit device, "a", :announcement, ["SHED"], 5s)
+  expect listed(device, 10_999ms) == ["a has SHED"] and listed(device, 11s) == []
+}
+
+test "a message only removes its own sender's entries, and a rejoin removes them all" {
+  var device = new_device()
+  for sender in ["b", "a"] { overhear(edit device, sender, :announcement, ["Hall"]) }
+  expect listed(device, 0s) == ["a has Hall", "b has Hall"]
+  overhear(edit device, "c", :goodbye, ["Hall"])
+  expect listed(device, 0s) == ["a has Hall", "b has Hall"]
+  overhear(edit device, "b", :goodbye, ["hall"])
+  expect listed(device, 0s) == ["a has Hall"]
+  overhear(edit device, "a", :probe, ["Hall"])
+  expect listed(device, 0s) == []
+
+  overhear(edit device, "a", :announcement, ["A", "B"])
+  overhear(edit device, "a", :announcement, ["B", "C"])
+  expect listed(device, 0s) == ["a has B+C"]
+  expect lines(device.rejoin(at(0s))) == [] and listed(device, 0s) == []
+}
+
+test "one message removes every set that it touches, whole" {
+  var device = new_device()
+  for name in ["A", "B", "C"] {
+    overhear(edit device, "a", :announcement, [name, "{name}.local"])
+  }
+
+  overhear(edit device, "a", each(Kind.probe, Kind.goodbye), ["a", "c.local"])
+  expect listed(device, 0s) == ["a has B+B.local"]
+}
+
+test "an echo and a message with no names change no entry" {
+  var device = new_device()
+  overhear(edit device, "a", :announcement, ["Hall"])
+  overhear(edit device, "m", each(Kind.all), ["Hall"])
+  overhear(edit device, "a", each(Kind.all), [])
+  expect listed(device, 0s) == ["a has Hall"]
+}
+
+test "first names sort as ids do, by their spelling" {
+  var device = new_device()
+  for (sender, first) in [("a", "attic"), ("a", "Room 2"), ("a", "Room 10"), ("B", "shed")] {
+    overhear(edit device, sender, :announcement, [first, "{first.size}"])
+  }
+
+  expect listed(device, 0s)
+    == ["B has shed+4", "a has Room 10+7", "a has Room 2+6", "a has attic+5"]
+}
