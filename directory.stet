@@ -57,6 +57,17 @@ pub fn Directory.entries(self, now: MonotonicTime) -> List<Entry> {
   entries
 }
 
+// Of the devices that are listed with a name's key, returns the one whose id sorts last.
+pub fn Directory.holder_of(self, key: Text, now: MonotonicTime) -> DeviceId? {
+  var holder: DeviceId? = none
+  for device, serial in try @index.get(key) {
+    is_later = if holder is some(best) { device > best } else { true }
+    if is_later and @listings[serial].is_live(now) { holder = device }
+  }
+
+  holder
+}
+
 fn Directory.serial_of(self, key: Text, device: DeviceId) -> Int? {
   holders = try @index.get(key)
   try holders.get(device)

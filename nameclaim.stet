@@ -8,6 +8,7 @@ pub module
 must only panic explicitly
 
 import random
+import unicode
 import ./alternatives { Alternatives }
 import ./bid as bids { Bid }
 import ./contest { Contender }
@@ -320,3 +321,11 @@ pub fn Device.held_names(self, claim_id: ClaimId) -> List<Text>? {
 // The sets that other devices hold, as far as this one has heard, sorted by id and then by first
 // name.
 pub fn Device.entries(self, now: MonotonicTime) -> List<Entry> { @directory.entries(now) }
+
+// This device if it holds the name, or else the listed holder whose id sorts last, if there is one.
+pub fn Device.holder_of(self, name: Str, now: MonotonicTime) -> DeviceId? {
+  key = unicode.name_key(name)
+  if @bids.any(bid => bid.is_held() and bid.set.keys.has(key)) { return @id }
+
+  @directory.holder_of(key, now)
+}

@@ -1,7 +1,7 @@
 // What a device with the id "m" remembers of the messages that it overhears.
 
-import nameclaim { Device, Kind, Timing }
-import ./helpers { at, exact, lines, listed, message, new_device }
+import nameclaim { Device, Kind, Timing, numbered }
+import ./helpers { at, exact, lines, listed, message, new_device, run_until }
 
 fn overhear(edit device: Device, sender: Str, kind: Kind, names: [Text], elapsed: Duration = 0s) {
   expect lines(device.hear(message(sender, kind, names), at(elapsed))) == []
@@ -13,7 +13,8 @@ test "a device with no claims lists what it hears, until that expires without a 
   overhear(edit device, "a", :announcement, ["Shed"], 1s)
   expect listed(device, each(1s, 89_999ms)) == ["a has Shed", "b has Hall+hall.local"]
   expect device.next_tick() is none
-  expect listed(device, 90s) == ["a has Shed"]
+  expect device.holder_of("HALL", at(89_999ms)) == "b"
+  expect device.holder_of("HALL", at(90s)) is none and listed(device, 90s) == ["a has Shed"]
 }
 
 test "an entry lasts for three of the device's own longest waits after its last announcement" {
@@ -27,12 +28,13 @@ test "a message only removes its own sender's entries, and a rejoin removes them
   var device = new_device()
   for sender in ["b", "a"] { overhear(edit device, sender, :announcement, ["Hall"]) }
   expect listed(device, 0s) == ["a has Hall", "b has Hall"]
+  expect device.holder_of("Hall", at(0s)) == "b"
   overhear(edit device, "c", :goodbye, ["Hall"])
   expect listed(device, 0s) == ["a has Hall", "b has Hall"]
   overhear(edit device, "b", :goodbye, ["hall"])
-  expect listed(device, 0s) == ["a has Hall"]
+  expect listed(device, 0s) == ["a has Hall"] and device.holder_of("Hall", at(0s)) == "a"
   overhear(edit device, "a", :probe, ["Hall"])
-  expect listed(device, 0s) == []
+  expect listed(device, 0s) == [] and device.holder_of("Hall", at(0s)) is none
 
   overhear(edit device, "a", :announcement, ["A", "B"])
   overhear(edit device, "a", :announcement, ["B", "C"])
@@ -66,4 +68,23 @@ test "first names sort as ids do, by their spelling" {
 
   expect listed(device, 0s)
     == ["B has shed+4", "a has Room 10+7", "a has Room 2+6", "a has attic+5"]
+}
+
+test "when the last holder's entry expires, the one before it is the holder" {
+  var device = new_device()
+  overhear(edit device, "b", :announcement, ["Café"])
+  overhear(edit device, "a", :announcement, ["Café"], 1s)
+  expect device.holder_of(" CAFE\u{301}", at(90s)) == "a"
+}
+
+test "the device is the holder of a name just while it holds it" {
+  var device = new_device()
+  overhear(edit device, "z", :announcement, ["Hall"])
+  hall = device.claim(["Hall"], numbered, at(0s))
+  _ = run_until(edit device, 749ms)
+  expect device.holder_of("hall", at(749ms)) == "z"
+  _ = run_until(edit device, 750ms)
+  expect device.holder_of("hall", at(750ms)) == "m"
+  _ = device.release(hall)
+  expect device.holder_of("hall", at(750ms)) == "z"
 }
