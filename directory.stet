@@ -4,6 +4,8 @@ import ./messages { DeviceId }
 import ./name_set { NameSet }
 import ./timing { Timing }
 
+const max_entries = 10_000
+
 // Another device, and a whole set of names, spelled as it announced them.
 pub data Entry { device: DeviceId, names: List<Text> }
 
@@ -11,8 +13,8 @@ pub data Listing { device: DeviceId, set: NameSet, expires: MonotonicTime }
 
 fn Listing.is_live(self, now: MonotonicTime) -> Bool { now < @expires }
 
-// An expired listing is only hidden, and stays until it's replaced. Sweeping them out would make
-// the first message after a long silence slow.
+// An expired listing is only hidden, and stays until it's replaced or its room is needed. Sweeping
+// them all out would make the first message after a long silence slow.
 pub type Directory {
   // Each has a serial number, in the order that they were heard.
   pub readonly listings: Map<Int, Listing>,
@@ -41,6 +43,7 @@ pub fn Directory.record(
   if set.names.is_empty() { return }
 
   @withdraw(device, set)
+  if @listings.size >= max_entries { @remove(@first_to_drop(now)) }
   @add(Listing { device, set, expires: now + timing.max_announce_interval * 3 })
 }
 
@@ -71,6 +74,17 @@ pub fn Directory.holder_of(self, key: Text, now: MonotonicTime) -> DeviceId? {
 fn Directory.serial_of(self, key: Text, device: DeviceId) -> Int? {
   holders = try @index.get(key)
   try holders.get(device)
+}
+
+// Returns the serial number of an expired listing, or else of the one that was heard first.
+fn Directory.first_to_drop(self, now: MonotonicTime) -> Int {
+  var first = @next_serial
+  for serial, listing in @listings {
+    if not listing.is_live(now) { return serial }
+    first = min(first, serial)
+  }
+
+  first
 }
 
 fn Directory.add(edit self, take listing: Listing) {

@@ -88,3 +88,87 @@ test "the device is the holder of a name just while it holds it" {
   _ = device.release(hall)
   expect device.holder_of("hall", at(750ms)) == "z"
 }
+
+// Returns a device that has heard 10,000 others announce a name each, all at 0.
+fn with_a_full_directory() -> Device {
+  var device = new_device()
+  for number in 1..=10_000 {
+    overhear(edit device, "d{number}", :announcement, ["Room {number}"])
+  }
+
+  device
+}
+
+fn missing_rooms(device: Device, last: Int, elapsed: Duration) -> List<Int> {
+  List
+    .filled_by(last, i => i + 1)
+    .filter(number => device.holder_of("Room {number}", at(elapsed)) != "d{number}")
+}
+
+test "a full directory drops the entry whose last announcement was heard first" {
+  var device = with_a_full_directory()
+  overhear(edit device, "d1", :announcement, ["Room 1"])
+  overhear(edit device, "nameless", :announcement, [])
+  expect missing_rooms(device, 10_000, 0s) == []
+  overhear(edit device, "d10001", :announcement, ["Room 10001"])
+  expect device.entries(at(0s)).size == 10_000 and missing_rooms(device, 10_001, 0s) == [2]
+  overhear(edit device, "d10002", :announcement, ["Room 10002"])
+  expect missing_rooms(device, 10_002, 0s) == [2, 3]
+}
+
+test "expired entries never push out a live one, even if the times came out of order" {
+  var device = new_device()
+  overhear(edit device, "a", :announcement, ["Hall"], 1s)
+  for number in 1..10_000 { overhear(edit device, "d{number}", :announcement, ["Room"]) }
+  overhear(edit device, "b", :announcement, ["Shed"], 90s)
+  expect listed(device, 90s) == ["a has Hall", "b has Shed"]
+}
+
+const senders: List<Text> = ["a", "b", "m"]
+const spellings: List<Text> = ["Hall", "hall", "Shed", "attic", "Porch"]
+
+type Sender = Int where 0 <= it < 3
+type Spelling = Int where 0 <= it < 5
+type Spellings = List<Spelling> where it.size <= 3
+type Pause = Int where 0 <= it <= 3
+type Step = hear(Sender, Kind, Spellings) | announce(Sender, Spellings) | wait(Pause) | rejoin
+type Steps = List<Step> where it.size <= 64
+
+test "the directory agrees with a plain list" (steps: Steps) {
+  var device = new_device(), model = List<(Text, List<Text>, Duration)>(), now = 0s
+  for step in steps {
+    (sender, kind, picks) = match step {
+      :hear(from, heard, some_names) => (senders[from], heard, some_names)
+      :announce(from, some_names) => (senders[from], Kind.announcement, some_names)
+      :wait(pause) => {
+        now += 30s * pause
+        continue
+      }
+      :rejoin => {
+        _ = device.rejoin(at(now))
+        model.clear()
+        continue
+      }
+    }
+
+    names = picks.map(pick => spellings[pick])
+    overhear(edit device, sender, kind, names, now)
+    if sender != "m" and kind is :probe | :announcement | :goodbye {
+      model.retain(((id, set, _)) => id != sender or not names.any(name => has_name(set, name)))
+      if kind is :announcement and not names.is_empty() { model.push((sender, names, now)) }
+    }
+
+    for later in [now, now + 30s, now + 60s] {
+      live = model
+        .filter(((_, _, heard)) => later - heard < 90s)
+        .sorted_by(((id, set, _)) => (id[..], set[0][..]))
+      expect listed(device, later) == live.map(((id, set, _)) => "{id} has {set.join("+")}")
+      for name in spellings {
+        holders = live.filter(((_, set, _)) => has_name(set, name)).map(((id, _, _)) => id)
+        expect device.holder_of(name, at(later)) == holders.last()
+      }
+    }
+  }
+}
+
+fn has_name(set: [Text], name: Str) -> Bool { set.any(each => each.equals_no_case_ascii(name)) }
