@@ -1,26 +1,35 @@
 // The names that a claim tries, one set after another.
 
 import unicode
+import ./directory { Directory }
 import ./name_set { NameSet }
 import ./rules
 
 // A claim gives up when this many alternatives in a row are unusable.
 const unusable_limit = 10
 
+// How many attempts a claim looks through for a set that isn't in the directory.
+const look_limit = 1000
+
 // Derives an alternative from a preferred name and the number of the attempt, which starts at 2.
 // It returns none when there are no more.
 pub type Rename = fn(Str, Int) -> Text?
+
+// Whether a claim has skipped alternatives on the directory's word. since has the first attempt
+// that it skipped.
+pub type Skipping = not_yet | since(Int) | gone_back
 
 pub type Alternatives {
   pub readonly preferred: List<Text>,
   pub readonly rename: Rename,
   // The number of the latest set, where the preferred one is 1.
   pub readonly attempt: Int,
+  pub readonly skipping: Skipping,
 }
   claim @attempt >= 0
 
 pub fn Alternatives.new(take preferred: List<Text>, take rename: Rename) -> Alternatives {
-  Alternatives { preferred, rename, attempt: 0 }
+  Alternatives { preferred, rename, attempt: 0, skipping: :not_yet }
 }
 
 // Whether these are the names of the latest attempt, each in its place.
@@ -69,6 +78,43 @@ pub fn Alternatives.next_usable(edit self) -> NameSet? {
   none
 }
 
+// Skips from the latest alternative to the first usable set with no name that's listed or in use.
+// If it finds none, it stays where it is.
+pub fn Alternatives.look_ahead(
+  edit self,
+  in_use: Set<Text>,
+  directory: Directory,
+  now: MonotonicTime,
+) -> NameSet? {
+  if @attempt <= 1 or @skipping is :gone_back { return none }
+
+  var unusable = 0
+  for ahead in 1..=look_limit {
+    set = NameSet(try @names_at(@attempt + ahead))
+    if not set.keeps_apart(@preferred) {
+      unusable += 1
+      if unusable == unusable_limit { return none }
+    } else if in_use.has_any(set.keys) or directory.lists_any(set, now) {
+      unusable = 0
+    } else {
+      if @skipping is :not_yet { @skipping = :since(@attempt) }
+      @attempt += ahead
+      return set
+    }
+  }
+
+  none
+}
+
+// Makes the first alternative that was skipped the next one. Returns false if none was skipped, or
+// if it has gone back before.
+pub fn Alternatives.go_back(edit self) -> Bool {
+  :since(first) = @skipping else return false
+  @attempt = first - 1
+  @skipping = :gone_back
+  true
+}
+
 // Returns the preferred names first. After that every name is renamed, even one that nobody else
 // wanted, so that related names go on matching.
 fn Alternatives.next(edit self) -> List<Text>? {
@@ -82,9 +128,13 @@ fn Alternatives.next(edit self) -> List<Text>? {
   }
 
   @attempt += 1
-  if @attempt == 1 { return @preferred }
+  @names_at(@attempt)
+}
+
+fn Alternatives.names_at(self, attempt: Int) -> List<Text>? {
+  if attempt == 1 { return @preferred }
 
   var names = List<Text>()
-  for name in @preferred { names.push(try @rename(name, @attempt)) }
+  for name in @preferred { names.push(try @rename(name, attempt)) }
   names
 }

@@ -3,6 +3,7 @@
 
 import ./alternatives { Alternatives }
 import ./contest { Contender }
+import ./directory { Directory }
 import ./messages { DeviceId }
 import ./name_set { NameSet }
 import ./pacer { Pacer }
@@ -55,6 +56,7 @@ pub fn Bid.needs_names(self, now: MonotonicTime) -> Bool { @phase is :choosing a
 pub fn Bid.choose(
   edit self,
   edit in_use: Set<Text>,
+  directory: Directory,
   edit pacer: Pacer,
   now: MonotonicTime,
 ) -> Action? {
@@ -65,25 +67,48 @@ pub fn Bid.choose(
 
   if not @needs_names(now) { return none }
 
+  // An entry may be stale, so what was skipped is tried before the claim gives up.
+  var search = @search(in_use)
+  if search is :ran_out and @alternatives.go_back() { search = @search(in_use) }
+
+  match search {
+    :picked => {
+      if directory.lists_any(@set, now)
+          and @alternatives.look_ahead(in_use, directory, now) is some(unlisted) {
+        @set = unlisted
+      }
+
+      in_use.add_all(@set.keys)
+      @phase = :probing(0)
+      @due = now + pacer.start_delay(now)
+      none
+    }
+    :paused => {
+      @due = now + pacer.timing.slowdown
+      none
+    }
+    :ran_out => {
+      @phase = :exhausted
+      :give_up
+    }
+  }
+}
+
+type Search = picked | paused | ran_out
+
+// Moves the bid's set on to the next usable one with no name in use.
+fn Bid.search(edit self, in_use: Set<Text>) -> Search {
+  proved require @phase is :choosing
+
   // A rename function may offer the same name forever, so the search stops after a while, and
   // resumes later. It has enough tries to get past every name in use, if no name is offered twice.
   tries = in_use.size + 1
   for _ in 0..tries {
-    @set = @alternatives.next_usable() else {
-      @phase = :exhausted
-      return :give_up
-    }
-
-    if not in_use.has_any(@set.keys) {
-      in_use.add_all(@set.keys)
-      @phase = :probing(0)
-      @due = now + pacer.start_delay(now)
-      return none
-    }
+    @set = @alternatives.next_usable() else return :ran_out
+    if not in_use.has_any(@set.keys) { return :picked }
   }
 
-  @due = now + pacer.timing.slowdown
-  none
+  :paused
 }
 
 // Takes at most one step, and counts the next wait from now. So a caller that oversleeps can't cut

@@ -71,6 +71,15 @@ pub fn Directory.holder_of(self, key: Text, now: MonotonicTime) -> DeviceId? {
   holder
 }
 
+pub fn Directory.lists_any(self, set: NameSet, now: MonotonicTime) -> Bool {
+  for key in set.keys {
+    holders = @index.get(key) else continue
+    if holders.any((_, serial) => @listings[serial].is_live(now)) { return true }
+  }
+
+  false
+}
+
 fn Directory.serial_of(self, key: Text, device: DeviceId) -> Int? {
   holders = try @index.get(key)
   try holders.get(device)

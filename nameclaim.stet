@@ -244,7 +244,7 @@ fn Device.choose_names(edit self, now: MonotonicTime, edit output: Output) {
 
     spec earlier = @bids
     spec taken = in_use
-    if bid.choose(edit in_use, edit @pacer, now) is some(action) {
+    if bid.choose(edit in_use, @directory, edit @pacer, now) is some(action) {
       report(edit output, @id, bid, action)
     }
 

@@ -6,6 +6,7 @@ import random
 import ./alternatives { Alternatives, Rename }
 import ./bid { Bid, ClaimId }
 import ./contest { Contender }
+import ./directory { Directory }
 import ./messages { DeviceId, Kind, Message }
 import ./name_set { NameSet }
 import ./nameclaim { Device }

@@ -10,7 +10,7 @@ test "three speakers end up with three names" {
     " 1.86s  amber gained Kitchen (2) and kitchen-2.local",
     "10.00s  the networks merge",
     "15.78s  birch lost Kitchen and kitchen.local",
-    "16.80s  birch gained Kitchen (3) and kitchen-3.local",
+    "16.66s  birch gained Kitchen (3) and kitchen-3.local",
     "30.00s  everyone shuts down",
     "30.00s  amber released Kitchen (2) and kitchen-2.local",
     "30.00s  birch released Kitchen (3) and kitchen-3.local",

@@ -105,7 +105,7 @@ fn is_contest(call: Call, id: DeviceId, names: [Text]) -> Bool {
 }
 
 // Everything that a device can do to a bid.
-pub type Step = choose(Set<Text>) | tick | meet(Contender, NameSet) | reprobe
+pub type Step = choose(Set<Text>, Directory) | tick | meet(Contender, NameSet) | reprobe
 
 // An onlooker counts the probes since the bid's names last changed or were contested. Whatever
 // happens, and whenever, the bid only comes to hold them after all its probes and all their waits.
@@ -133,9 +133,9 @@ pub fn names_are_held_only_after_uncontested_probes(
     before = copy bid
     has_waited = now >= last_probe + timing.probe_interval
     match step {
-      :choose(keys) => {
+      :choose(keys, directory) => {
         var in_use = copy keys
-        _ = bid.choose(edit in_use, edit pacer, now)
+        _ = bid.choose(edit in_use, directory, edit pacer, now)
       }
       :tick => if bid.tick(timing, now) == :probe {
         if probes > 0 and not has_waited { return false }

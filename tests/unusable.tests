@@ -114,6 +114,7 @@ test "a claim probes for just the usable sets, and gives up with the last" (
     if conflicts >= 3 { now += 5s }
     expect run_until(edit device, now) == ["{now.ms()} probe {set.join("+")}"]
     _ = device.hear(message("h", :announcement, set), at(now))
+    _ = device.hear(message("h", :goodbye, set), at(now))  // So the directory skips nothing.
   }
 
   expect run_until(edit device, now + 10s) == ["{now.ms()} gave_up {sets[sets.size - 1].join("+")}"]
