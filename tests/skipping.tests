@@ -1,7 +1,7 @@
 // A claim that uses the directory to pass over taken alternatives. Its device's id is "m".
 
 import nameclaim { Device, Rename, Timing, numbered }
-import ./helpers { at, exact, listed, message, new_device, run_until }
+import ./helpers { at, exact, lines, listed, message, new_device, run_until }
 
 // Each name has a holder of its own.
 fn hear_taken(edit device: Device, name: Str, elapsed: Duration = 0s) {
@@ -112,4 +112,145 @@ test "a claim that insists gains a listed name whose holder has gone" {
   _ = device.hear(message("z", :announcement, ["Kitchen"]), at(100ms))
   expect run_until(edit device, 1s) == gain_from(100, "Kitchen")
   expect listed(device, 1s) == ["z has Kitchen"] and device.holder_of("Kitchen", at(1s)) == "m"
+}
+
+test "a claim that goes back gets past the device's own names again without a pause" {
+  var device = new_device()
+  hear_taken(edit device, "A-2")
+  claim_and_lose(edit device, ["A"], up_to_third)
+  _ = device.claim(["A-2"], unchanged, at(100ms))
+  expect run_until(edit device, 200ms) == ["100 probe A-3", "100 probe A-2"]
+  hear_taken(edit device, "A-3", 200ms)
+  expect run_until(edit device, 200ms) == ["200 probe A-3"]
+}
+
+// An offer has a room for "Left" and one for "Right", so it's unusable if they're the same.
+type Room = Int where 0 <= it < 7
+type Offer = (Room, Room)
+type Repeats = Int where 1 <= it <= 10
+type Run = once(Offer) | unusable(Repeats)
+type Runs = List<Run> where it.size <= 16
+type Rooms = List<Room> where it.size <= 2
+
+// What happens before the claim makes a choice.
+type News { taken: Rooms, freed: Rooms, is_much_later: Bool }
+
+fn room_name(room: Room) -> Text { "Room {room}" }
+
+fn from_offers(name: Str, attempt: Int, offers: List<Offer>) -> Text? {
+  (left, right) = try offers.get(attempt - 2)
+  room_name(if name == "Left" { left } else { right })
+}
+
+// A plain model of one claim's choices. Its positions are in offers.
+type Model {
+  offers: List<Offer>,
+  own: Set<Room>,
+  heard: Map<Room, Duration> = Map(),
+  next: Int = 0,
+  skipped: List<Int> = [],
+  has_gone_back: Bool = false,
+}
+
+// The usable offers from a position on that the device isn't using, as far as a search can get.
+fn Model.candidates(self, from: Int) -> List<Int> {
+  var found = List<Int>(), last_usable = from - 1
+  for position in from..@offers.size {
+    if position - last_usable > 10 { break }
+    (left, right) = @offers[position]
+    if left == right { continue }
+    last_usable = position
+    if not @own.has(left) and not @own.has(right) { found.push(position) }
+  }
+
+  found
+}
+
+fn Model.is_listed(self, position: Int, now: Duration) -> Bool {
+  (left, right) = @offers[position]
+  [left, right].any(room => @heard.get(room) is some(then) and now - then < 90s)
+}
+
+// Returns none if the claim gives up.
+fn Model.choose(edit self, now: Duration) -> Offer? {
+  if @candidates(@next).is_empty() and not @has_gone_back {
+    @next = try @skipped.first()
+    @has_gone_back = true
+  }
+
+  candidates = @candidates(@next)
+  var chosen = try candidates.first()
+  if @is_listed(chosen, now)
+      and not @has_gone_back
+      and candidates.first_where(position => not @is_listed(position, now)) is some(free) {
+    @skipped.push(chosen)
+    chosen = free
+  }
+
+  @next = chosen + 1
+  @offers[chosen]
+}
+
+// Ticks through any pauses among the device's own names, until the claim probes or gives up.
+fn next_step(edit device: Device, edit now: Duration) -> List<Text> {
+  loop {
+    steps = lines(device.tick(at(now))).filter(line => not line.starts_with("announcement"))
+    if not steps.is_empty() { return steps }
+    now += 5s
+  }
+}
+
+test "a claim whose every probe is disputed skips and goes back as a plain model does" (
+  runs: Runs,
+  own: Room?,
+  news: [News; 4],
+) {
+  offers = runs.flat_map(run => match run {
+    :once(offer) => List.filled(1, offer)
+    :unusable(repeats) => List<Offer>.filled(repeats, (0, 0))
+  })
+
+  var device = new_device(Timing { ..exact, conflict_limit: 1000 }), now = 1s
+  var model = Model { offers, own: Set() }
+  if own is some(room) {
+    _ = device.claim([room_name(room)], unchanged, at(0s))
+    _ = run_until(edit device, now)
+    model.own.add(room)
+  }
+
+  _ = device.claim(["Left", "Right"], from_offers(_, _, offers), at(now))
+  expect next_step(edit device, edit now) == ["probe Left+Right"]
+  hear_taken(edit device, "Left", now)
+
+  var probed = List<Offer>()
+  loop {
+    latest = news[probed.size % 4]
+    if latest.is_much_later { now += 45s }
+    for room in latest.freed {
+      name = room_name(room)
+      _ = device.hear(message("owner of {name}", :goodbye, [name]), at(now))
+      model.heard.swap_remove(room)
+    }
+
+    for room in latest.taken.filter(each => each != own) {
+      hear_taken(edit device, room_name(room), now)
+      model.heard[room] = now
+    }
+
+    before = now
+    step = next_step(edit device, edit now)
+    expect now == before or own is not none
+    offer = model.choose(now) else {
+      expect step.size == 1 and step[0].starts_with("gave_up")
+      break
+    }
+
+    expect step == ["probe Room {offer.0}+Room {offer.1}"]
+    probed.push(offer)
+    hear_taken(edit device, room_name(offer.0), now)
+    model.heard[offer.0] = now
+  }
+
+  // Whatever was listed, it gave up only after a probe for everything that it could have had.
+  expect model.candidates(0).all(position => probed.has(offers[position]))
 }
