@@ -15,8 +15,11 @@ import ./timing { Timing }
 pub type ClaimId = distinct Int
 
 // A bid is choosing while it has no names to try, and exhausted once there are no more. probing has
-// the number of probes sent so far, and holding the latest wait between announcements.
-pub type Phase = choosing | probing(Int) | holding(Duration) | exhausted
+// the number of probes sent so far.
+pub type Phase = choosing | probing(Int) | holding(Routine) | exhausted
+
+// A held set's latest routine announcement, and the wait after it, which a roll call may cut short.
+pub data Routine { sent_at: MonotonicTime, wait: Duration }
 
 // A step that the channel or the caller has to be told about.
 pub type Action = probe | gain | announce | lose | release | give_up
@@ -135,8 +138,8 @@ pub fn Bid.tick(edit self, timing: Timing, now: MonotonicTime) -> Action? {
       @hold_for(timing.announce_interval, now)
       :gain
     }
-    :holding(wait) => {
-      @hold_for(min(wait * 2, timing.max_announce_interval), now)
+    :holding(routine) => {
+      @hold_for(min(routine.wait * 2, timing.max_announce_interval), now)
       :announce
     }
     :choosing | :exhausted => none
@@ -146,8 +149,15 @@ pub fn Bid.tick(edit self, timing: Timing, now: MonotonicTime) -> Action? {
 fn Bid.hold_for(edit self, wait: Duration, now: MonotonicTime) {
   proved require @is_active()
 
-  @phase = :holding(wait)
+  @phase = :holding(Routine { sent_at: now, wait })
   @due = now + wait
+}
+
+// Brings a held set's next routine announcement forward, in answer to a roll call.
+pub fn Bid.announce_soon(edit self, edit pacer: Pacer, now: MonotonicTime) {
+  :holding(routine) = @phase else return
+  earliest = routine.sent_at + pacer.timing.announce_interval
+  @due = min(@due, max(now + pacer.jitter(), earliest))
 }
 
 // Reacts to another device that wants or holds these names.

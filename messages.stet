@@ -7,10 +7,10 @@ import bytes { Bytes }
 pub type DeviceId = Text where not it.is_empty()
 
 // A probe asks whether anyone has the names, an announcement says that the sender holds them, and a
-// goodbye says that the sender no longer does.
-pub type Kind = probe | announcement | goodbye
+// goodbye says that the sender no longer does. A roll call asks everyone to announce soon.
+pub type Kind = probe | announcement | goodbye | roll_call
 
-// A message always carries a whole set of names.
+// A message always carries a whole set of names, except for a roll call, which has none.
 pub data Message { sender: DeviceId, kind: Kind, names: List<Text> }
 
 pub Message is Bytes

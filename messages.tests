@@ -39,3 +39,8 @@ test "the bytes on the wire stay the same" {
 
   expect codec.hex(Message { sender: "a", kind, names: ["K"] }.encode()) == hex
 }
+
+test "the bytes of a roll call stay the same" {
+  roll_call = Message { sender: "a", kind: :roll_call, names: [] }
+  expect codec.hex(roll_call.encode()) == "83503b3a746a97c03e9d416160"
+}

@@ -53,8 +53,8 @@ pub type Device {
 
   // A holder neither floods the channel with announcements, nor lets a merge go unnoticed.
   claim every bid in @bids {
-    if bid.phase is :holding(wait) {
-      @pacer.timing.announce_interval <= wait <= @pacer.timing.max_announce_interval
+    if bid.phase is :holding(routine) {
+      @pacer.timing.announce_interval <= routine.wait <= @pacer.timing.max_announce_interval
     }
   }
 
@@ -99,7 +99,8 @@ pub fn Device.hear(edit self, message: Message, now: MonotonicTime) -> Output {
   spec before = old @bids
   spec timing = old @pacer.timing
 
-  // The bids that meet a stronger rival give way, and the rest are untouched.
+  // The bids that meet a stronger rival give way, those that are held answer a roll call, and the
+  // rest are untouched.
   claim @bids.size == before.size
   claim every i, bid in before {
     rules.is_fair_outcome(bid, @bids[i], @id, message, old @pacer, now)
@@ -115,6 +116,11 @@ pub fn Device.hear(edit self, message: Message, now: MonotonicTime) -> Output {
 
   var output = Output {}
   if message.sender == @id { return output }
+
+  if message.kind is :roll_call {
+    for edit bid in @bids { bid.announce_soon(edit @pacer, now) }
+    return output
+  }
 
   names = NameSet(message.names)
   if message.kind is :announcement {
@@ -292,6 +298,12 @@ pub fn Device.rejoin(edit self, now: MonotonicTime) -> Output {
   }
 
   output
+}
+
+// Asks the other devices to announce their sets soon, which fills the directory. Call it at
+// start-up, and after rejoin.
+pub fn Device.roll_call(self) -> Output {
+  Output { broadcasts: [Message { sender: @id, kind: :roll_call, names: [] }] }
 }
 
 // When to call tick next, or none if the device has no claims. Any call that edits it may change

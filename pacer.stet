@@ -37,6 +37,8 @@ pub fn Pacer.start_delay(edit self, now: MonotonicTime) -> Duration {
     0s <= result <= @timing.max_jitter
   }
 
-  jitter = @rng.between(0, @timing.max_jitter.micros()) * 1us
+  jitter = @jitter()
   if @is_slowed(now) { slowed_wait(@timing) + jitter } else { jitter }
 }
+
+pub fn Pacer.jitter(edit self) -> Duration { @rng.between(0, @timing.max_jitter.micros()) * 1us }

@@ -4,7 +4,7 @@
 part proofs/rules
 
 import unicode
-import ./bid { Bid, ClaimId }
+import ./bid { Bid, ClaimId, Routine }
 import ./messages { DeviceId, Kind, Message }
 import ./output { Change, Event }
 import ./pacer { Pacer }
@@ -175,10 +175,29 @@ pub spec fn is_fair_outcome(
   pacer: Pacer,
   now: MonotonicTime,
 ) -> Bool {
+  if heard.kind is :roll_call and heard.sender != device {
+    return has_answered_roll_call(before, after, pacer.timing, now)
+  }
+
   if not gives_way(before, device, heard) { return identical(after, before) }
   if not keeps_names(before, after) { return false }
   if heard.kind is :announcement { return after.phase is :choosing and after.due == now }
   is_scheduled(after, now + pacer.timing.deferral, before.due, pacer, now)
+}
+
+// A roll call changes nothing but when a held set is next announced, and never puts that off.
+pub spec fn has_answered_roll_call(
+  before: Bid,
+  after: Bid,
+  timing: Timing,
+  now: MonotonicTime,
+) -> Bool {
+  :holding(routine) = before.phase else return identical(after, before)
+  earliest = routine.sent_at + timing.announce_interval
+  keeps_names(before, after)
+    and after.phase == before.phase
+    and after.due >= min(before.due, max(now, earliest))
+    and after.due <= min(before.due, max(now + timing.max_jitter, earliest))
 }
 
 pub spec fn answers(bid: Bid, device: DeviceId, heard: Message, timing: Timing) -> [Message] {
@@ -244,12 +263,12 @@ pub spec fn has_stepped(before: Bid, after: Bid, timing: Timing, now: MonotonicT
   }
 
   wait = if before.phase is :holding(last) {
-    min(last * 2, timing.max_announce_interval)
+    min(last.wait * 2, timing.max_announce_interval)
   } else {
     timing.announce_interval
   }
 
-  after.phase == :holding(wait) and after.due == now + wait
+  after.phase == :holding(Routine { sent_at: now, wait }) and after.due == now + wait
 }
 
 pub spec fn has_claim(bids: [Bid], id: ClaimId) -> Bool {

@@ -98,7 +98,7 @@ fn is_contest(call: Call, id: DeviceId, names: [Text]) -> Bool {
   is_stronger = match heard.kind {
     :announcement => heard.sender != id
     :probe => heard.sender > id
-    :goodbye => false
+    :goodbye | :roll_call => false
   }
 
   is_stronger and NameSet(names).overlaps(NameSet(heard.names))
