@@ -3,7 +3,7 @@
 
 import nameclaim { ClaimId, Device, Message, Output, Timing, numbered }
 import random
-import ./helpers { at }
+import ./helpers { at, listed }
 
 // What the referee has seen of one device.
 type Node {
@@ -36,7 +36,7 @@ fn Node.tick(edit self, now: MonotonicTime) -> Output {
 
 fn Node.hear(edit self, message: Message, now: MonotonicTime) -> Output {
   output = @device.hear(message, now)
-  is_rival = message.sender != @device.id and message.kind is not :goodbye
+  is_rival = message.sender != @device.id and message.kind is :probe | :announcement
   is_holder = message.kind is :announcement
   is_stronger = message.sender > @device.id
   if is_rival and (is_holder or is_stronger) {
@@ -79,6 +79,7 @@ fn Node.referee(edit self, output: Output, now: MonotonicTime) {
 
   for sent in output.broadcasts {
     expect sent.sender == @device.id
+    expect (sent.kind is :roll_call) == sent.names.is_empty()
     expect (sent.kind is :announcement) == @held.values().has(sent.names)
   }
 
@@ -216,7 +217,12 @@ test "nobody has to give a name back because of mixed timings or late ticks" (
   expect network.losses == 0
 }
 
-type Step = want(Index, Wish) | release(Index) | switch_segment(Index) | rejoin(Index)
+type Step =
+  | want(Index, Wish)
+  | release(Index)
+  | switch_segment(Index)
+  | rejoin(Index)
+  | roll_call(Index)
 
 test "names are unique again after any splits and faults" (seed: u32, steps: [(Step, Pause)]) {
   set_time_limit(120s)
@@ -240,6 +246,7 @@ test "names are unique again after any splits and faults" (seed: u32, steps: [(S
         output = network.nodes[index].device.rejoin(network.now)
         network.send(index, output)
       }
+      :roll_call(index) => network.send(index, network.nodes[index].device.roll_call())
     }
 
     network.run_for(pause * 100ms)
@@ -279,6 +286,24 @@ test "two quiet networks that merge unnoticed rename one holder of each name" {
   for edit node in network.nodes { node.segment = 0 }
   network.run_for(40s)
   expect network.names().sorted() == kitchens(6) and network.losses == 3
+}
+
+test "a newcomer that sends a roll call to fifty Kitchens has a name within three seconds" {
+  set_time_limit(120s)
+  var network = Network { rng: random.new(each(0..3)), delay_ms: 6 }
+  for index in 0..50 {
+    network.add_device(0)
+    network.claim(index, ["Kitchen"])
+  }
+
+  network.run_for(400s)
+  others = network.holdings().sorted()
+  network.add_device(0)
+  network.send(50, network.nodes[50].device.roll_call())
+  network.claim(50, ["Kitchen"])
+  network.run_for(3s)
+  expect network.nodes[50].held.values() == [["Kitchen (51)"]] and network.losses == 0
+  expect others.size == 50 and listed(network.nodes[50].device, 403s) == others
 }
 
 fn unchanged(name: Str, _attempt: Int) -> Text? { name }
