@@ -28,6 +28,9 @@ pub type Alternatives {
 }
   claim @attempt >= 0
 
+  // The preferred set is never skipped.
+  claim if @skipping is :since(first) { 1 < first < @attempt }
+
 pub fn Alternatives.new(take preferred: List<Text>, take rename: Rename) -> Alternatives {
   Alternatives { preferred, rename, attempt: 0, skipping: :not_yet }
 }
@@ -42,15 +45,39 @@ pub spec fn Alternatives.offers(self, names: [Text]) -> Bool {
 }
 
 // Whether an attempt gives one name for two preferred names that differ.
-spec fn is_unusable(preferred: [Text], rename: Rename, attempt: Int) -> Bool {
-  1 < attempt <= Int.max_value() and any one in preferred {
-    any other in preferred {
+spec fn Alternatives.is_unusable(self, attempt: Int) -> Bool {
+  1 < attempt <= Int.max_value() and any one in @preferred {
+    any other in @preferred {
       unicode.name_key(one) != unicode.name_key(other)
-        and rename(one, attempt) is some(first)
-        and rename(other, attempt) is some(second)
+        and @rename(one, attempt) is some(first)
+        and @rename(other, attempt) is some(second)
         and unicode.name_key(first) == unicode.name_key(second)
     }
   }
+}
+
+// The last attempt that the claim has got to without the directory's help.
+pub spec fn Alternatives.reached(self) -> Int {
+  if @skipping is :since(first) { first - 1 } else { @attempt }
+}
+
+// Whether the device can tell by itself that an attempt is no good.
+pub spec fn Alternatives.is_ruled_out(self, attempt: Int, in_use: Set<Text>) -> Bool {
+  if attempt == 1 {
+    return any name in @preferred { in_use.has(unicode.name_key(name)) }
+  }
+
+  if @is_unusable(attempt) { return true }
+
+  1 < attempt <= Int.max_value() and any name in @preferred {
+    @rename(name, attempt) is some(renamed) and in_use.has(unicode.name_key(renamed))
+  }
+}
+
+// Whether the latest attempt has no names, or is the tenth unusable one in a row.
+pub spec fn Alternatives.has_run_out(self) -> Bool {
+  (@attempt > 1 and any name in @preferred { @rename(name, @attempt) is none })
+    or every attempt in @attempt - 9..@attempt + 1 { @is_unusable(attempt) }
 }
 
 // Returns the next set that doesn't give two things one name, or none if the claim should give up.
@@ -60,11 +87,11 @@ pub fn Alternatives.next_usable(edit self) -> NameSet? {
   // Only unusable attempts are passed over, and only the tenth of them or the caller's function
   // ends the search.
   claim old @attempt < @attempt <= old @attempt + 10
-  claim every skipped in old @attempt + 1..@attempt { is_unusable(@preferred, @rename, skipped) }
+  claim every skipped in old @attempt + 1..@attempt { @is_unusable(skipped) }
   claim if result is some(set) {
     @offers(set.names) and rules.keeps_apart(@preferred, set.names)
   } else {
-    (@attempt == old @attempt + 10 and is_unusable(@preferred, @rename, @attempt))
+    (@attempt == old @attempt + 10 and @is_unusable(@attempt))
       or (@attempt > 1 and any name in @preferred { @rename(name, @attempt) is none })
   }
 
@@ -86,11 +113,32 @@ pub fn Alternatives.look_ahead(
   directory: Directory,
   now: MonotonicTime,
 ) -> NameSet? {
+  claim @preferred == old @preferred and identical(@rename, old @rename)
+  claim if result is some(set) {
+    @offers(set.names)
+      and rules.keeps_apart(@preferred, set.names)
+      and every key in set.keys { not in_use.has(key) }
+  } else {
+    identical(self, old self)
+  }
+
+  // It remembers the first attempt that it skipped, and never skips once it has gone back.
+  claim if result is not none {
+    old @attempt < @attempt <= old @attempt + 1000 and match old @skipping {
+      :not_yet => @skipping == :since(old @attempt)
+      :since(_) => @skipping == old @skipping
+      :gone_back => false
+    }
+  }
+
   if @attempt <= 1 or @skipping is :gone_back { return none }
 
-  var unusable = 0
-  for ahead in 1..=look_limit {
-    set = NameSet(try @names_at(@attempt + ahead))
+  var attempt = @attempt, unusable = 0
+  for done in 0..look_limit {
+    invariant attempt == @attempt + done
+
+    attempt += 1
+    set = NameSet(try @names_at(attempt))
     if not set.keeps_apart(@preferred) {
       unusable += 1
       if unusable == unusable_limit { return none }
@@ -98,7 +146,7 @@ pub fn Alternatives.look_ahead(
       unusable = 0
     } else {
       if @skipping is :not_yet { @skipping = :since(@attempt) }
-      @attempt += ahead
+      @attempt = attempt
       return set
     }
   }

@@ -68,6 +68,20 @@ pub fn Bid.choose(
     every key in @set.keys { in_use.has(key) and not (old in_use).has(key) }
   }
 
+  claim rules.has_chosen(old self, self, old pacer, now)
+
+  // The directory can put an attempt off, but never rules one out, and a bid only gives up when
+  // nothing is still put off.
+  claim every attempt in (old @alternatives).reached() + 1..@alternatives.reached() + 1 {
+    @alternatives.is_ruled_out(attempt, old in_use)
+      or (attempt == @alternatives.attempt and @phase is :probing(0) | :exhausted)
+  }
+
+  claim (result == :give_up) == (@phase is :exhausted and old @phase is not :exhausted)
+  claim if result == :give_up {
+    @alternatives.reached() == @alternatives.attempt and @alternatives.has_run_out()
+  }
+
   if not @needs_names(now) { return none }
 
   // An entry may be stale, so what was skipped is tried before the claim gives up.
@@ -103,10 +117,31 @@ type Search = picked | paused | ran_out
 fn Bid.search(edit self, in_use: Set<Text>) -> Search {
   proved require @phase is :choosing
 
+  spec start = old @alternatives.attempt
+
+  claim @id == old @id and @phase is :choosing
+  claim @alternatives.preferred == old @alternatives.preferred
+  claim identical(@alternatives.rename, old @alternatives.rename)
+  claim @alternatives.skipping == old @alternatives.skipping and @alternatives.attempt > start
+  claim every passed in start + 1..@alternatives.attempt {
+    @alternatives.is_ruled_out(passed, in_use)
+  }
+
+  claim match result {
+    :picked => @alternatives.offers(@set.names) and every key in @set.keys { not in_use.has(key) }
+    :paused => @alternatives.is_ruled_out(@alternatives.attempt, in_use)
+    :ran_out => @alternatives.has_run_out()
+  }
+
   // A rename function may offer the same name forever, so the search stops after a while, and
   // resumes later. It has enough tries to get past every name in use, if no name is offered twice.
   tries = in_use.size + 1
-  for _ in 0..tries {
+  for done in 0..tries {
+    invariant @alternatives.attempt >= start + done
+    invariant every passed in start + 1..@alternatives.attempt + 1 {
+      @alternatives.is_ruled_out(passed, in_use)
+    }
+
     @set = @alternatives.next_usable() else return :ran_out
     if not in_use.has_any(@set.keys) { return :picked }
   }

@@ -2,6 +2,7 @@
 
 import ./messages { DeviceId }
 import ./name_set { NameSet }
+import ./rules
 import ./timing { Timing }
 
 const max_entries = 10_000
@@ -22,13 +23,61 @@ pub type Directory {
   // For each name's key, the devices that announced it and the serial numbers of their listings.
   index: Map<Text, Map<DeviceId, Int>>,
 }
+  claim @listings.size <= 10_000
+  claim every serial, listing in @listings {
+    serial < @next_serial and not listing.set.names.is_empty()
+  }
+
+  // The index has every listed name, and nothing else.
+  claim every serial, listing in @listings {
+    every key in listing.set.keys { indexed(@index, key, listing.device) == serial }
+  }
+
+  claim every key: Text {
+    every device: DeviceId {
+      if indexed(@index, key, device) is some(serial) {
+        @listings.get(serial) is some(listing)
+          and listing.device == device
+          and listing.set.keys.has(key)
+      }
+    }
+  }
+
+spec fn indexed(index: Map<Text, Map<DeviceId, Int>>, key: Text, device: DeviceId) -> Int? {
+  holders = try index.get(key)
+  try holders.get(device)
+}
 
 pub fn Directory.new() -> Directory { Directory { listings: Map(), next_serial: 0, index: Map() } }
 
 // Removes each of a device's listings that shares a name with the set.
 pub fn Directory.withdraw(edit self, device: DeviceId, set: NameSet) {
+  claim rules.has_withdrawn(old @listings, @listings, device, set.names)
+  claim @listings.size <= old @listings.size
+
   for key in set.keys {
+    invariant @listings.size <= old @listings.size
+    invariant every serial, listing in @listings { identical((old @listings).get(serial), listing) }
+    invariant every _, listing in @listings {
+      listing.device != device
+        or every each in listing.set.keys { _rest.has(each) or not set.keys.has(each) }
+    }
+
+    invariant every serial, listing in old @listings {
+      @listings.has(serial)
+        or (listing.device == device and any each in listing.set.keys { set.keys.has(each) })
+    }
+
+    spec earlier = @listings
+    spec found = indexed(@index, key, device)
+    prove every serial, listing in earlier {
+      if listing.device == device and listing.set.keys.has(key) { found == serial }
+    }
+
     if @serial_of(key, device) is some(serial) { @remove(serial) }
+    prove every serial, listing in @listings {
+      identical(earlier.get(serial), listing) and found != serial
+    }
   }
 }
 
@@ -40,6 +89,8 @@ pub fn Directory.record(
   timing: Timing,
   now: MonotonicTime,
 ) {
+  claim rules.has_recorded(old @listings, @listings, device, set.names, timing, now)
+
   if set.names.is_empty() { return }
 
   @withdraw(device, set)
@@ -48,6 +99,8 @@ pub fn Directory.record(
 }
 
 pub fn Directory.entries(self, now: MonotonicTime) -> List<Entry> {
+  claim rules.lists_the_live(result, @listings, now)
+
   var entries = List<Entry>()
   for _, listing in @listings {
     if listing.is_live(now) {
@@ -97,15 +150,49 @@ fn Directory.first_to_drop(self, now: MonotonicTime) -> Int {
 }
 
 fn Directory.add(edit self, take listing: Listing) {
+  proved require @listings.size < max_entries and not listing.set.names.is_empty()
+  proved require every _, other in @listings {
+    not rules.is_withdrawn(other, listing.device, listing.set.names)
+  }
+
+  claim identical(@listings.get(old @next_serial), old listing)
+  claim every other: Int {
+    other == old @next_serial or identical(@listings.get(other), (old @listings).get(other))
+  }
+
   serial = @next_serial
   @next_serial += 1
-  for key in listing.set.keys { @index.get_or_insert(key, Map()).put(listing.device, serial) }
+  for key in listing.set.keys {
+    invariant every each: Text {
+      every device: DeviceId {
+        is_done = device == listing.device and listing.set.keys.has(each) and not _rest.has(each)
+        indexed(@index, each, device)
+          == if is_done { serial } else { indexed(old @index, each, device) }
+      }
+    }
+
+    @index.get_or_insert(key, Map()).put(listing.device, serial)
+  }
+
   @listings[serial] = listing
 }
 
 fn Directory.remove(edit self, serial: Int) {
+  claim not @listings.has(serial) and @listings.size == old @listings.size - 1
+  claim every other: Int {
+    other == serial or identical(@listings.get(other), (old @listings).get(other))
+  }
+
   listing = @listings.swap_remove(serial) else panic("only a listing's serial number is passed")
   for key in listing.set.keys {
+    invariant every each: Text {
+      every device: DeviceId {
+        is_done = device == listing.device and listing.set.keys.has(each) and not _rest.has(each)
+        indexed(@index, each, device)
+          == if is_done { none } else { indexed(old @index, each, device) }
+      }
+    }
+
     edit holders = @index.get(key) else panic("every listed name is in the index")
     holders.swap_remove(listing.device)
     if holders.is_empty() { @index.swap_remove(key) }

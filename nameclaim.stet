@@ -61,11 +61,13 @@ pub type Device {
   // Only a message adds to the conflicts, and only time makes a device forget them.
   claim every pub method except [hear] { rules.keeps_conflicts(old @pacer, @pacer) }
   claim every pub method { @id == old @id and @claims_made >= old @claims_made }
+  claim every pub method except [hear, rejoin] { identical(@directory, old @directory) }
 
 // The generator only spreads probes out in time, so it needn't be secret.
 pub fn Device.new(take id: DeviceId, take rng: random.Rng, timing: Timing = Timing {}) -> Device {
   claim result.id == old id and result.pacer.timing == timing
   claim result.bids.is_empty() and result.pacer.conflicts == 0
+  claim result.directory.listings.is_empty()
 
   Device { id, pacer: Pacer(timing, rng), bids: [], directory: Directory(), claims_made: 0 }
 }
@@ -113,6 +115,17 @@ pub fn Device.hear(edit self, message: Message, now: MonotonicTime) -> Output {
 
   // Each set that gives way to a holder is a conflict, whether or not it was held.
   claim rules.has_counted(old @pacer, @pacer, rules.conflicts(before, @id, message), now)
+
+  // The directory takes the sender at its word.
+  spec listings = old @directory.listings
+
+  claim message.sender == @id or match message.kind {
+    :announcement =>
+      rules.has_recorded(listings, @directory.listings, message.sender, message.names, timing, now)
+    :probe | :goodbye =>
+      rules.has_withdrawn(listings, @directory.listings, message.sender, message.names)
+    :roll_call => identical(@directory, old @directory)
+  }
 
   var output = Output {}
   if message.sender == @id { return output }
@@ -291,6 +304,8 @@ pub fn Device.rejoin(edit self, now: MonotonicTime) -> Output {
   claim result.broadcasts == held.map(bid => rules.message_for(bid, @id, :goodbye))
   claim result.events == held.map(bid => rules.event_for(bid, :lost))
 
+  claim @directory.listings.is_empty()
+
   @directory = Directory()
   var output = Output {}
   for edit bid in @bids {
@@ -332,7 +347,11 @@ pub fn Device.held_names(self, claim_id: ClaimId) -> List<Text>? {
 
 // The sets that other devices hold, as far as this one has heard, sorted by id and then by first
 // name.
-pub fn Device.entries(self, now: MonotonicTime) -> List<Entry> { @directory.entries(now) }
+pub fn Device.entries(self, now: MonotonicTime) -> List<Entry> {
+  claim rules.lists_the_live(result, @directory.listings, now)
+
+  @directory.entries(now)
+}
 
 // This device if it holds the name, or else the listed holder whose id sorts last, if there is one.
 pub fn Device.holder_of(self, name: Str, now: MonotonicTime) -> DeviceId? {

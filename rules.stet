@@ -5,6 +5,7 @@ part proofs/rules
 
 import unicode
 import ./bid { Bid, ClaimId, Routine }
+import ./directory { Entry, Listing }
 import ./messages { DeviceId, Kind, Message }
 import ./output { Change, Event }
 import ./pacer { Pacer }
@@ -39,12 +40,17 @@ pub spec fn event_for(bid: Bid, change: Change) -> Event {
   Event { claim_id: bid.id, change, names: bid.set.names }
 }
 
-// Whether two bids are for the same claim, and the second has got further through its alternatives.
+// Whether two bids are for the same claim, and the second has got further through its alternatives,
+// or has made its one return to those that it skipped.
 pub spec fn has_moved_on(before: Bid, after: Bid) -> Bool {
   after.id == before.id
     and after.alternatives.preferred == before.alternatives.preferred
     and identical(after.alternatives.rename, before.alternatives.rename)
-    and after.alternatives.attempt > before.alternatives.attempt
+    and match (before.alternatives.skipping, after.alternatives.skipping) {
+      (:since(first), :gone_back) => after.alternatives.attempt >= first
+      (:gone_back, :not_yet | :since(_)) => false
+      else => after.alternatives.attempt > before.alternatives.attempt
+    }
 }
 
 // Whether two bids are for the same claim, and have got to the same names.
@@ -221,6 +227,81 @@ pub spec fn losses(bid: Bid, device: DeviceId, heard: Message) -> [Event] {
 
 pub spec fn conflicts(bids: [Bid], device: DeviceId, heard: Message) -> Int {
   bids.count(bid => heard.kind is :announcement and gives_way(bid, device, heard))
+}
+
+// The directory
+
+// Whether a message with this sender and these names takes a listing back.
+pub spec fn is_withdrawn(listing: Listing, sender: DeviceId, names: [Text]) -> Bool {
+  listing.device == sender and share_a_name(listing.set.names, names)
+}
+
+pub spec fn has_withdrawn(
+  before: Map<Int, Listing>,
+  after: Map<Int, Listing>,
+  sender: DeviceId,
+  names: [Text],
+) -> Bool {
+  (every serial, listing in after {
+    identical(before.get(serial), listing) and not is_withdrawn(listing, sender, names)
+  })
+    and every serial, listing in before {
+      after.has(serial) or is_withdrawn(listing, sender, names)
+    }
+}
+
+// Whether a listing is the one that an announcement adds, if it's heard now.
+pub spec fn is_fresh(
+  listing: Listing,
+  sender: DeviceId,
+  names: [Text],
+  timing: Timing,
+  now: MonotonicTime,
+) -> Bool {
+  listing.device == sender
+    and listing.set.names == names
+    and listing.expires == now + timing.max_announce_interval * 3
+}
+
+// An announcement withdraws what it overlaps and adds its own set. Only a full directory drops
+// anything else.
+pub spec fn has_recorded(
+  before: Map<Int, Listing>,
+  after: Map<Int, Listing>,
+  sender: DeviceId,
+  names: [Text],
+  timing: Timing,
+  now: MonotonicTime,
+) -> Bool {
+  is_added = any _, listing in after { is_fresh(listing, sender, names, timing, now) }
+  has_nothing_else = every serial, listing in after {
+    is_fresh(listing, sender, names, timing, now)
+      or (identical(before.get(serial), listing) and not is_withdrawn(listing, sender, names))
+  }
+
+  keeps_the_rest = every serial, listing in before {
+    after.has(serial) or is_withdrawn(listing, sender, names)
+  }
+
+  (is_added or names.is_empty()) and has_nothing_else and (keeps_the_rest or before.size >= 10_000)
+}
+
+pub spec fn is_entry_for(entry: Entry, listing: Listing) -> Bool {
+  entry.device == listing.device and entry.names == listing.set.names
+}
+
+pub spec fn lists_the_live(
+  entries: [Entry],
+  listings: Map<Int, Listing>,
+  now: MonotonicTime,
+) -> Bool {
+  has_only_live = every entry in entries {
+    any _, listing in listings { now < listing.expires and is_entry_for(entry, listing) }
+  }
+
+  has_only_live and every _, listing in listings {
+    now >= listing.expires or any entry in entries { is_entry_for(entry, listing) }
+  }
 }
 
 // Ticking

@@ -54,7 +54,8 @@ spec fn has_not_advanced(before: Device, after: Device) -> Bool {
     and after.pacer.timing == before.pacer.timing
     and after.bids.size == before.bids.size
     and every i, bid in after.bids {
-      identical(bid, before.bids[i]) or not is_past_asking(bid, after.pacer.timing)
+      (rules.keeps_names(before.bids[i], bid) and bid.phase == before.bids[i].phase)
+        or not is_past_asking(bid, after.pacer.timing)
     }
 }
 
