@@ -1,12 +1,12 @@
 // Laws about several calls. This file is only here for its proofs, and users can't import it.
 
-part laws/events, laws/gaining, laws/rivals, laws/slowing, laws/unique
+part laws/events, laws/gaining, laws/listing, laws/rivals, laws/slowing, laws/unique
 
 import random
 import ./alternatives { Alternatives, Rename }
 import ./bid { Bid, ClaimId }
 import ./contest { Contender }
-import ./directory { Directory }
+import ./directory { Directory, Entry }
 import ./messages { DeviceId, Kind, Message }
 import ./name_set { NameSet }
 import ./nameclaim { Device }
