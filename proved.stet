@@ -1,6 +1,12 @@
 // Laws about several calls. This file is only here for its proofs, and users can't import it.
 
-part laws/events, laws/gaining, laws/listing, laws/rivals, laws/slowing, laws/unique
+part laws/announcing
+part laws/events
+part laws/gaining
+part laws/listing
+part laws/rivals
+part laws/slowing
+part laws/unique
 
 import random
 import ./alternatives { Alternatives, Rename }
@@ -17,7 +23,7 @@ import ./timing { Timing }
 
 pub type Names = List<Text> where not it.is_empty()
 
-// Everything that a caller can do to a device.
+// Every call that can change a device.
 pub type Call = start_claim(Names, Rename) | hear(Message) | tick | release(ClaimId) | rejoin
 
 fn perform(edit device: Device, call: Call, now: MonotonicTime) -> Output {
