@@ -1,6 +1,6 @@
 # nameclaim
 
-A Stet package that lets devices on a shared channel claim unique names without a server. A device probes for a set of names, announces and defends them, and renames if someone else has one, even after two networks merge. It does no input or output: you give it messages, the time and random numbers, and it returns broadcasts and events. It borrows ideas and timing from multicast DNS (RFC 6762), but has its own messages and doesn't speak that protocol.
+A Stet package that lets devices on a shared channel claim unique names without a server. A device probes for a set of names, announces and defends them, and renames if someone else has one, even after two networks merge. It also keeps a directory of who holds which name. It does no input or output: you give it messages, the time and random numbers, and it returns broadcasts and events. It borrows ideas and timing from multicast DNS (RFC 6762), but has its own messages and doesn't speak that protocol.
 
     stet add PATH/TO/nameclaim local/nameclaim
 
@@ -19,12 +19,14 @@ fn handle(output: Output) {
 fn main() {
   var device = Device("serial-0042", random.new(Random.below(1 << 62)))
   var now = Clock.monotonic()
+  handle(device.roll_call())
   kitchen = device.claim(["Kitchen", "Kitchen Speaker"], numbered, now)
 
   // A real program gets these from Message.decode(packet).
   var inbox = List<Message>()
   handle(device.tick(now))
   inbox.push(Message { sender: "serial-0007", kind: :announcement, names: ["kitchen"] })
+  inbox.push(Message { sender: "serial-0008", kind: :announcement, names: ["Kitchen (2)"] })
 
   // A real program keeps this loop going after it gains the names, in order to defend them.
   while device.held_names(kitchen) is none and device.next_tick() is some(due) {
@@ -33,11 +35,14 @@ fn main() {
     handle(device.tick(now))
   }
 
+  for entry in device.entries(now) { Console.print("{entry.device} holds {entry.names}") }
+  if device.holder_of("Kitchen", now) is some(holder) { Console.print("Kitchen is {holder}") }
+
   handle(device.release(kitchen))
 }
 ```
 
-This finds that Kitchen is taken, and gains "Kitchen (2)" and "Kitchen Speaker (2)". demo/main.stet runs three devices through a simultaneous start and a merge. Build it with `stet build demo/main.stet -o tmp/demo`.
+This finds that Kitchen is taken, skips "Kitchen (2)" without a probe, and gains "Kitchen (3)" and "Kitchen Speaker (3)". demo/main.stet runs three devices through a simultaneous start and a merge. Build it with `stet build demo/main.stet -o tmp/demo`.
 
 ## Calls
 
@@ -50,9 +55,12 @@ This finds that Kitchen is taken, and gains "Kitchen (2)" and "Kitchen Speaker (
 | `next_tick()` | Says when to call `tick`. Ask again after each of the other calls. |
 | `held_names(claim_id)` | Returns the names that a claim may use now, if any. |
 | `release(claim_id)` | Ends a claim. |
-| `rejoin(now)` | Loses every name and probes for it again. Call it after a sleep, or a change of network. |
+| `rejoin(now)` | Loses every name and probes for it again, and empties the directory. Call it after a sleep, or a change of network. |
+| `roll_call()` | Asks the other devices to announce soon. Call it at start-up and after `rejoin`, since a device never sends one by itself. |
+| `entries(now)` | Lists the directory. Each `Entry` has another `device` and one whole set of its `names`, spelled as announced. They're sorted by id and then by first name, both by their bytes. |
+| `holder_of(name, now)` | Returns this device's id if it holds the name, or else that of the listed holder whose id sorts last, or else none. |
 
-`hear`, `tick`, `release` and `rejoin` return an `Output` of broadcasts and events. Use a set from its `gained` event until it's `lost` or `released`. After a loss, the claim goes on trying.
+`hear`, `tick`, `release`, `rejoin` and `roll_call` return an `Output` of broadcasts and events. Use a set from its `gained` event until it's `lost` or `released`. After a loss, the claim goes on trying.
 
 `rename(name, attempt)` is your way to derive an alternative from a preferred name, with attempts numbered from 2. `numbered` gives "Kitchen (2)". If yours returns none, the claim ends with a `gave_up` event. A crowd that counts through the same numbers settles about one device to a round, so for hundreds of identical devices, put something of each one's own in its alternatives.
 
@@ -62,14 +70,33 @@ A holder beats a device that's still probing, and between equals the id that sor
 
 That slowed wait is the longer of `slowdown` and `deferral + max_jitter + probe_interval * (probe_count + 1)`, with jitter added. So on a slow channel it grows, to let a weaker rival finish its probes.
 
+## The directory
+
+Every device remembers the announcements that it hears, even if it has no claims. A probe, announcement or goodbye removes each of its sender's entries that shares a name with it, and an announcement with any names then adds its own. An entry expires when three times this device's `max_announce_interval` has passed since it was last announced, which is 90 s by default and needs no tick. There are at most 10,000, and one more drops the one whose last announcement was heard first. No event tells you of a change.
+
+**Skipping.** A claim never skips its preferred set, and the directory never interrupts its probes. But if it picks an alternative with a listed name, it looks through the next 1,000 attempts for the first usable set with no name that's listed or that the device is using, and goes straight there. The look stops early where `rename` returns none, or at the tenth unusable set in a row. If it finds nothing, the claim probes for the set that it picked. A claim that has skipped, and would give up, goes back to the first alternative that it skipped, and carries on from there without looking ahead again.
+
+**Roll calls.** Hearing one brings each held set's next routine announcement forward to now plus jitter, but to no sooner than `announce_interval` after its last. So by default everyone answers within a second. A device with an older version of this package refuses the packet and doesn't answer, but its routine announcements are still listed.
+
+### Where it can be wrong
+
+The directory is only what this device has overheard, so don't take it for permission to use a name.
+
+- **It can list a set that's no longer held,** until the entry expires. That follows a lost goodbye, a holder that crashed or went out of range, or an announcement that arrived after its goodbye. A claim may then skip a free alternative, and keep a later one.
+- **It can miss a neighbor that announces less often.** One whose announcements are over three of this device's `max_announce_interval` apart drops out between them. Give every device the same timing.
+- **It can miss any held set until its next announcement.** That follows a start-up, a rejoin, a merge, lost announcements or a lost roll call, or an old probe or goodbye that arrived late. With over 10,000 sets on the channel, some are always missing.
+- **It can list two holders of a name,** after a merge or if one entry is stale. `holder_of` picks the one that would win, which may be the stale one.
+
 ## What it needs from you
 
 - **A different id for each device.** Two with the same id take each other's messages for echoes.
 - **Every waiting message passed to `hear` before `tick`,** and broadcasts sent promptly. Silence is taken for consent, so if messages are lost or late, two devices can hold a name until the weaker hears the stronger.
-- **A channel that you trust.** Messages aren't authenticated, so anyone who can send one can take a name.
+- **A channel that you trust.** Messages aren't authenticated, so anyone who can send one can take a name, or fill the directory.
 - **Names that suit your channel.** Any text is accepted, and a set has to fit in one packet.
 
-Each call looks at all the device's claims. With 10,000 of them, `hear` takes under 0.1 ms. Claims that prefer the same name each count past the others, so 1,000 of those make one `tick` take 65 ms, and 10,000 make it take 7 s.
+Most calls look at all the device's claims. With 10,000 of them, `hear` takes under 0.1 ms. Claims that prefer the same name each count past the others, so 1,000 of those make one `tick` take 65 ms, and 10,000 make it take 7 s.
+
+With a full directory, `hear` takes about 0.01 ms more, and `entries` takes 2 ms. A look through all 1,000 attempts takes 0.3 ms for one name, and 5 ms for a set of 100. An expired entry keeps its memory until it's replaced or its room is needed.
 
 ## Where a free name can still be kept from a device
 
@@ -85,7 +112,7 @@ A claim that insists also keeps its free names from the other claims on its own 
 
 ## What's proved
 
-These are about the calls on a `Device`, made in any order and with any `Timing`. Each call's claims are in nameclaim.stet, in words that rules.stet defines, and those about several calls are in laws/.
+These are about the calls on a `Device`, made in any order and with any `Timing`. Each call's claims are in nameclaim.stet, in words that rules.stet defines, and those about several calls are in laws/. The ones about skipping are in bid.stet and alternatives.stet.
 
 - **Probing.** A set is gained only after the device has returned all its probes as broadcasts, each with the whole set and its full wait, and with no rejoin, and no holder or stronger prober heard for any of its names, since the first. Once that's so for a claim, its next tick does gain the set.
 - **Events.** `held_names` never changes without a `gained`, `lost` or `released` event for the whole set, and those events never come without that change. A claim only ends by `release` or with a `gave_up` event, and its id is never reused.
@@ -93,9 +120,12 @@ These are about the calls on a `Device`, made in any order and with any `Timing`
 - **Unique names.** Two devices never hold the same name at once, if from the start each probe that one's `tick` returns reaches the other, and the answers come back before either makes another call. That's so however their timings differ, however late they tick, and whatever becomes of their other messages.
 - **Echoes.** A device's own message changes nothing and produces nothing.
 - **Sets.** A set is held whole or not at all, and has as many names as were asked for. They're the preferred ones, or what your `rename` returned for one attempt, in the same order. Names that differ in the preferred set differ in every set that's probed for or held. No two of a device's claims probe for or hold the same name.
-- **Defending.** A rival's probe never takes a held name, and is always answered with the whole set. A holder's announcements come due at waits that double from `announce_interval` to `max_announce_interval`, and `next_tick` is never later than anything that's due.
+- **Defending.** A rival's probe never takes a held name, and is always answered with the whole set. A holder's announcements come due at waits that double from `announce_interval` to `max_announce_interval`, unless a roll call brings one forward, and `next_tick` is never later than anything that's due.
 - **Slowing down.** Every set that gives way to an announcement is counted as a conflict, held or not, and nothing but time clears the count. While a device is slowed, each round of probes that it schedules keeps the whole slowed wait given above, whether that follows a new claim, a rename, a rival's probe or a rejoin. Probes that were already scheduled go on, and so do answers.
 - **Time for a rival.** That wait is long enough for a rival with the same timing to defer, send all its probes and gain its set. That's counted from when the rival hears the probe, and supposes that it ticks on time, hears no other objection, and is neither slowed nor still keeping a slowed wait.
+- **The directory.** `entries` lists a set only if another device announced just those names, that announcement hasn't expired, and there's been no withdrawal or rejoin since. An announced set stays listed until one of those happens, unless an announcement arrives while 10,000 entries are stored, counting expired ones. No more than that are ever stored.
+- **Skipping.** The directory can put an alternative off, but never rules one out, and never skips the preferred set. A claim only gives up where `rename` returns none or ten sets in a row are unusable, and only once each earlier attempt has been chosen for probing, was unusable, or had a name in use on the device. That's proved of the step that chooses a claim's names. That it's told only of names that the device really uses is only tested.
+- **Roll calls.** One changes no entry, and nothing about a claim but when a held set is next announced, which it moves as described above and never puts off. However many arrive, the ticks that announce a set are at least `announce_interval` apart for as long as it's held.
 - **Messages.** A message decodes to what was encoded.
 
 The proofs cover calls that return, and take Stet's `unicode.name_key` as the meaning of "the same name". They stop at the `Output`, so they can't show that you send it.
@@ -103,7 +133,8 @@ The proofs cover calls that return, and take Stet's `unicode.name_key` as the me
 ## What's only tested
 
 - That a whole network settles on unique names after splits, merges and lost, repeated or delayed messages. Also that nobody has to give a name back on a channel that only delays messages, by less than half a `probe_interval`. Both are simulated, and haven't been run over real sockets.
-- That a claim picks the first usable alternative that the device isn't using, without waiting for the unusable ones. Also that it gives up just when there are no more or ten in a row are unusable, and which names `gave_up` lists.
+- That a claim picks the first usable alternative that the device isn't using, without waiting for the unusable ones, and which set it then skips to. Also that it does go back or give up as soon as there are no more or ten in a row are unusable, and which names `gave_up` lists.
+- The order of `entries` and that it lists nothing twice, what `holder_of` returns, which entry a full directory drops, and the message that `roll_call` returns. test/full_directory.stet times `hear` with a full directory.
 - That a weaker device really gets the free name of a partly taken set that one claim insists on. That's simulated with three devices that share a timing.
 - That the jitter is really spread out. Only its limits are proved.
 - Which spellings count as one name, the bytes on the wire, and that other packets are refused.
