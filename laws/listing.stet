@@ -24,11 +24,7 @@ pub fn only_a_standing_announcement_is_listed(
   claim result
 
   var eavesdropper = Eavesdropper { device: Device(id, rng, timing), entry, announced_at: none }
-  for (call, now) in calls {
-    invariant eavesdropper.device.pacer.timing == timing and eavesdropper.entry == entry
-
-    eavesdropper.listen(call, now)
-  }
+  for (call, now) in calls { eavesdropper.listen(call, now) }
 
   not eavesdropper.device.entries(end).has(entry)
     or (eavesdropper.announced_at is some(then) and end < then + timing.max_announce_interval * 3)
