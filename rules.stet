@@ -280,7 +280,7 @@ pub spec fn has_recorded(
   }
 
   keeps_the_rest = every serial, listing in before {
-    after.has(serial) or is_withdrawn(listing, sender, names)
+    identical(after.get(serial), listing) or is_withdrawn(listing, sender, names)
   }
 
   (is_added or names.is_empty()) and has_nothing_else and (keeps_the_rest or before.size >= 10_000)
