@@ -96,7 +96,7 @@ The directory is only what this device has overheard, so don't take it for permi
 
 Most calls look at all the device's claims. With 10,000 of them, `hear` takes under 0.1 ms. Claims that prefer the same name each count past the others, so 1,000 of those make one `tick` take 65 ms, and 10,000 make it take 7 s.
 
-With a full directory, `hear` takes about 0.01 ms more, and `entries` takes 2 ms. A look through all 1,000 attempts takes 0.3 ms for one name, and 5 ms for a set of 100. An expired entry keeps its memory until it's replaced or its room is needed.
+With a full directory, `hear` takes about 0.01 ms more, and `entries` takes 2 ms. If new sets keep pushing old ones out, about one call in 70,000 takes 1.5 ms. A look through all 1,000 attempts takes 0.3 ms for one name, and 5 ms for a set of 100. An expired entry keeps its memory until it's replaced or its room is needed.
 
 ## Where a free name can still be kept from a device
 
