@@ -62,9 +62,9 @@ This finds that Kitchen is taken, skips "Kitchen (2)" without a probe, and gains
 
 `hear`, `tick`, `release`, `rejoin` and `roll_call` return an `Output` of broadcasts and events. Use a set from its `gained` event until it's `lost` or `released`. After a loss, the claim goes on trying.
 
-`rename(name, attempt)` is your way to derive an alternative from a preferred name, with attempts numbered from 2. `numbered` gives "Kitchen (2)". If yours returns none, the claim ends with a `gave_up` event. A crowd that counts through the same numbers settles about one device to a round, so for hundreds of identical devices, put something of each one's own in its alternatives.
+`rename(name, attempt)` is your way to derive an alternative from a preferred name, with attempts numbered from 2. `numbered` gives "Kitchen (2)". If yours returns none, the claim ends with a `gave_up` event, once it has tried any alternatives that it skipped (see below). A crowd that counts through the same numbers settles about one device to a round, so for hundreds of identical devices, put something of each one's own in its alternatives.
 
-An alternative is unusable if two of its names are the same, though the preferred names in those places weren't, as can happen when `rename` cuts names short. It's passed over at once, with no probe, wait or conflict. The claim gives up at the tenth in a row, and `gave_up` lists the last usable set. A preferred set may repeat a name, such as "Kitchen" and "kitchen", and its alternatives may repeat it in the same places.
+An alternative is unusable if two of its names are the same, though the preferred names in those places weren't, as can happen when `rename` cuts names short. It's passed over at once, with no probe, wait or conflict. The tenth in a row ends the claim as none does, and `gave_up` lists the last usable set. A preferred set may repeat a name, such as "Kitchen" and "kitchen", and its alternatives may repeat it in the same places.
 
 A holder beats a device that's still probing, and between equals the id that sorts later wins. By default, a device sends three probes 250 ms apart, and waits 5 s between attempts after 15 conflicts in a row. Holders announce every 30 s at the longest, which is how a merge is noticed. timing.stet has all the settings.
 
