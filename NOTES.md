@@ -11,16 +11,18 @@ None.
 5. A newcomer's probe never takes a name that my device holds, and is always answered.
 6. After two networks merge, each name ends up with one holder.
 7. A device that keeps meeting conflicts slows down, and doesn't flood the channel.
-8. Names that differ in my preferred set differ in every set that my device probes for or gains.
+8. Names that differ in my preferred set differ in every set that my device probes for or gains. Remembered names that would break this are ignored.
 9. A slowed device's wait is always long enough for an unslowed rival with the same timing to defer and finish a round of probes.
 10. The directory lists only whole sets that another device announced, and never one that has expired or that I've since heard it withdraw.
 11. A claim never gives up on the directory's word alone.
 12. However many roll calls arrive, a held set's routine announcements are at least `announce_interval` apart.
+13. My `rename` is only ever given a preferred name.
+14. Remembered names never make a claim miss its preferred set. Once it leaves them, that's the next set that it considers.
 
 ## Other rules
 - Names are the same if they differ only in case, surrounding whitespace or the encoding of an accent.
 - A conflict over one name renames every name in its set, so that they go on matching.
-- A renamed set keeps its new names, even if the preferred ones become free.
+- A renamed or remembered set keeps its names, even if the preferred ones become free.
 - A probe that loses the comparison doesn't contest a claim.
 - A device that loses to a probe waits a second and tries the same names again. Only a holder's announcement makes it rename, and only that counts toward a slowdown.
 - A device that has sent its last probe repeats it in answer to each weaker probe, even during a slowdown. That doesn't delay its own claim.
@@ -32,6 +34,8 @@ None.
 - Releasing a claim that holds nothing gives no broadcast and no event.
 - An alternative that repeats the preferred names is still an alternative, so the directory can skip it.
 - A claim that goes back to a skipped alternative picks it in the same tick. Its first probe still waits for jitter and any slowdown, and it still passes over names that the device is using.
+- A claim first picks its set at the next tick, in the order that the claims were made. Its remembered names aren't reserved until then, so an earlier claim may take one.
+- A claim that has left its remembered names, or found one in use on the device, doesn't return to them before it gives up.
 - Each held set draws its own jitter for each roll call.
 - A set that's lost and gained again is announced on gaining, however recently it was announced before the loss.
 - Expired entries don't count toward the directory's 10,000. Of the others, the one "heard first" is the one that was passed to `hear` first.
