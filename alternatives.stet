@@ -21,22 +21,43 @@ pub type Skipping = not_yet | since(Int) | gone_back
 
 pub type Alternatives {
   pub readonly preferred: List<Text>,
+  pub readonly remembered: List<Text>?,
   pub readonly rename: Rename,
-  // The number of the latest set, where the preferred one is 1.
+  // The number of the latest set, where a remembered one is 0 and the preferred one is 1. It starts
+  // one below the first that the claim has.
   pub readonly attempt: Int,
   pub readonly skipping: Skipping,
 }
-  claim @attempt >= 0
+  claim @attempt >= if @remembered is none { 0 } else { -1 }
+  claim if @remembered is some(names) { rules.keeps_apart(@preferred, names) }
 
   // The preferred set is never skipped.
   claim if @skipping is :since(first) { 1 < first < @attempt }
 
-pub fn Alternatives.new(take preferred: List<Text>, take rename: Rename) -> Alternatives {
-  Alternatives { preferred, rename, attempt: 0, skipping: :not_yet }
+pub fn Alternatives.new(
+  take preferred: List<Text>,
+  remembered: [Text],
+  take rename: Rename,
+) -> Alternatives {
+  if is_worth_trying(preferred, remembered) {
+    Alternatives { preferred, remembered, rename, attempt: -1, skipping: :not_yet }
+  } else {
+    Alternatives { preferred, remembered: none, rename, attempt: 0, skipping: :not_yet }
+  }
 }
+
+// Another version of the caller may have saved the names, so they needn't fit the preferred ones.
+fn is_worth_trying(preferred: [Text], remembered: [Text]) -> Bool {
+  remembered.size == preferred.size
+    and remembered.map(unicode.name_key) != preferred.map(unicode.name_key)
+    and NameSet(remembered).keeps_apart(preferred)
+}
+
+pub fn Alternatives.is_remembered_next(self) -> Bool { @attempt < 0 }
 
 // Whether these are the names of the latest attempt, each in its place.
 pub spec fn Alternatives.offers(self, names: [Text]) -> Bool {
+  if @attempt == 0 { return @remembered == names }
   if @attempt == 1 { return names == @preferred }
 
   @attempt > 1
@@ -63,6 +84,10 @@ pub spec fn Alternatives.reached(self) -> Int {
 
 // Whether the device can tell by itself that an attempt is no good.
 pub spec fn Alternatives.is_ruled_out(self, attempt: Int, in_use: Set<Text>) -> Bool {
+  if attempt == 0 {
+    return @remembered is some(names) and any name in names { in_use.has(unicode.name_key(name)) }
+  }
+
   if attempt == 1 {
     return any name in @preferred { in_use.has(unicode.name_key(name)) }
   }
@@ -163,8 +188,8 @@ pub fn Alternatives.go_back(edit self) -> Bool {
   true
 }
 
-// Returns the preferred names first. After that every name is renamed, even one that nobody else
-// wanted, so that related names go on matching.
+// Returns any remembered names first, and then the preferred ones. After that every name is
+// renamed, even one that nobody else wanted, so that related names go on matching.
 fn Alternatives.next(edit self) -> List<Text>? {
   // No attempt is skipped, each name keeps its place, and only the caller's function ends the
   // search.
@@ -180,6 +205,7 @@ fn Alternatives.next(edit self) -> List<Text>? {
 }
 
 fn Alternatives.names_at(self, attempt: Int) -> List<Text>? {
+  if attempt == 0 { return @remembered }
   if attempt == 1 { return @preferred }
 
   var names = List<Text>()

@@ -135,7 +135,8 @@ fn Bid.search(edit self, in_use: Set<Text>) -> Search {
 
   // A rename function may offer the same name forever, so the search stops after a while, and
   // resumes later. It has enough tries to get past every name in use, if no name is offered twice.
-  tries = in_use.size + 1
+  // An alternative may well repeat the remembered names, so those get a try of their own.
+  tries = in_use.size + if @alternatives.is_remembered_next() { 2 } else { 1 }
   for done in 0..tries {
     invariant @alternatives.attempt >= start + done
     invariant every passed in start + 1..@alternatives.attempt + 1 {

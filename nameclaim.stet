@@ -73,11 +73,16 @@ pub fn Device.new(take id: DeviceId, take rng: random.Rng, timing: Timing = Timi
 }
 
 // Starts to claim a set of related names. Don't use them until an event says that they're gained.
+//
+// To keep the same names after a restart, pass the last that were gained as remembered, and they're
+// tried before the preferred ones. They're ignored unless there's one for each preferred name, and
+// also if they're just the preferred names, or give one name to two that differ.
 pub fn Device.claim(
   edit self,
   preferred: [Text],
   take rename: Rename,
   now: MonotonicTime,
+  remembered: [Text] = [],
 ) -> ClaimId {
   require not preferred.is_empty()
 
@@ -89,7 +94,7 @@ pub fn Device.claim(
 
   id = ClaimId(@claims_made)
   @claims_made += 1
-  @bids.push(Bid(id, Alternatives(preferred, rename), now))
+  @bids.push(Bid(id, Alternatives(preferred, remembered, rename), now))
   id
 }
 

@@ -28,6 +28,12 @@ pub fn run_until(edit device: Device, end: Duration) -> List<Text> {
   log
 }
 
+// What a device does if it probes for a set from this millisecond, and nobody objects.
+pub fn gain_from(start: Int, set: Str) -> List<Text> {
+  [0, 250, 500].map(ms => "{start + ms} probe {set}")
+    + ["{start + 750} announcement {set}", "{start + 750} gained {set}"]
+}
+
 // Returns a line for each entry in the device's directory.
 pub fn listed(device: Device, elapsed: Duration) -> List<Text> {
   device.entries(at(elapsed)).map(entry => "{entry.device} has {entry.names.join("+")}")

@@ -1,7 +1,7 @@
 // A claim that uses the directory to pass over taken alternatives. Its device's id is "m".
 
 import nameclaim { Device, Rename, Timing, numbered }
-import ./helpers { at, exact, lines, listed, message, new_device, run_until }
+import ./helpers { at, exact, gain_from, lines, listed, message, new_device, run_until }
 
 // Each name has a holder of its own.
 fn hear_taken(edit device: Device, name: Str, elapsed: Duration = 0s) {
@@ -21,12 +21,6 @@ fn claim_and_lose(edit device: Device, names: [Text], take rename: Rename) {
   _ = device.claim(names, rename, at(0s))
   expect run_until(edit device, 100ms).last() == "0 probe {names.join("+")}"
   hear_taken(edit device, names[0], 100ms)
-}
-
-// What a device does if it probes for a set from this millisecond, and nobody objects.
-fn gain_from(start: Int, set: Str) -> List<Text> {
-  [0, 250, 500].map(ms => "{start + ms} probe {set}")
-    + ["{start + 750} announcement {set}", "{start + 750} gained {set}"]
 }
 
 test "a new Kitchen among fifty probes for its preferred name, and then for the first free one" {
