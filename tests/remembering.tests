@@ -137,3 +137,67 @@ test "a remembered name that the device is using doesn't make the search pause" 
   _ = run_until(edit device, 750ms)
   expect device.held_names(last) == ["Kitchen (3)"]
 }
+
+// The first two are one name, and the last two are alternatives of others.
+const spellings: List<Text> = ["A", "a", "B", "C", "A (2)", "b (3)"]
+
+type Pick = Int where 0 <= it < 6
+type Picks = List<Pick> where it.size <= 3
+
+// Each place has a preferred name and a remembered one.
+type Places = List<(Pick, Pick)> where 1 <= it.size <= 3
+type Style = counting | insisting | up_to_third | all_alike
+
+fn renamed(name: Str, attempt: Int, style: Style, preferred: List<Text>) -> Text? {
+  if not preferred.any(each => each == name) { panic("only a preferred name may be renamed") }
+
+  match style {
+    :counting => numbered(name, attempt)
+    :insisting => name
+    :up_to_third => if attempt <= 3 { numbered(name, attempt) } else { none }
+    :all_alike => if attempt <= 10 { "Spare" } else { numbered(name, attempt) }
+  }
+}
+
+fn is_one_name(a: Pick, b: Pick) -> Bool { a == b or (a < 2 and b < 2) }
+
+fn should_try(places: Places, own: Picks) -> Bool {
+  places.any(place => not is_one_name(place.0, place.1))
+    and places.all(a => places.all(b => is_one_name(a.0, b.0) or not is_one_name(a.1, b.1)))
+    and not places.any(place => own.any(pick => is_one_name(pick, place.1)))
+}
+
+test "once it's past its remembered names, a claim does just what one without them does" (
+  places: Places,
+  style: Style,
+  own: Picks,
+  listed: Picks,
+) {
+  var device = new_device()
+  for pick in listed { hear_taken(edit device, spellings[pick], 0s) }
+  if not own.is_empty() {
+    _ = device.claim(own.map(pick => spellings[pick]), numbered, at(0s))
+  }
+
+  _ = run_until(edit device, 1s)
+
+  preferred = places.map(place => spellings[place.0])
+  remembered = places.map(place => spellings[place.1])
+  var twin = copy device, now = 1s
+  id = device.claim(preferred, renamed(_, _, style, preferred), at(now), remembered)
+  if should_try(places, own) {
+    expect run_until(edit device, now) == ["1000 probe {remembered.join("+")}"]
+    hear_taken(edit device, remembered[0], now)
+    hear_taken(edit twin, remembered[0], now)
+  }
+
+  _ = twin.claim(preferred, renamed(_, _, style, preferred), at(now))
+  for _ in 0..6 {
+    now += 3s
+    expect run_until(edit device, now) == run_until(edit twin, now)
+    if twin.held_names(id) is some(names) {
+      hear_taken(edit device, names[0], now)
+      hear_taken(edit twin, names[0], now)
+    }
+  }
+}
