@@ -112,9 +112,9 @@ fn Network.add_device(
   @nodes.push(Node { device, timing, lateness, segment })
 }
 
-fn Network.claim(edit self, index: Int, names: [Text]) {
+fn Network.claim(edit self, index: Int, names: [Text], remembered: [Text] = []) {
   edit node = @nodes[index]
-  node.claims.push(node.device.claim(names, numbered, @now))
+  node.claims.push(node.device.claim(names, numbered, @now, remembered))
 }
 
 // Sends a device's broadcasts to its whole segment, itself included.
@@ -304,6 +304,39 @@ test "a newcomer that sends a roll call to fifty Kitchens has a name within thre
   network.run_for(3s)
   expect network.nodes[50].held.values() == [["Kitchen (51)"]] and network.losses == 0
   expect others.size == 50 and listed(network.nodes[50].device, 403s) == others
+}
+
+test "after a power cut, fifty Kitchens have their old names back within a second" {
+  set_time_limit(120s)
+  var network = Network { rng: random.new(each(0..3)), delay_ms: 6 }
+  for index, name in kitchens(50) {
+    network.add_device(0)
+    network.claim(index, ["Kitchen"], remembered: [name])
+  }
+
+  network.run_for(1s)
+  expect network.names() == kitchens(50)
+  network.run_for(59s)
+  expect network.names() == kitchens(50) and network.losses == 0
+}
+
+type Restarts = List<(Index, Wish, Wish, Pause)> where it.size <= 16
+
+test "devices that remember each other's names settle, and none has to give one back" (
+  seed: u32,
+  restarts: Restarts,
+) {
+  set_time_limit(120s)
+  var network = Network { rng: random.new(seed) }
+  for _ in 0..4 { network.add_device(0) }
+  for (index, wish, saved, pause) in restarts {
+    network.claim(index, wishes[wish], remembered: wishes[saved])
+    network.run_for(pause * 50ms)
+  }
+
+  network.run_for(10s * restarts.size)
+  network.expect_settled()
+  expect network.losses == 0
 }
 
 fn unchanged(name: Str, _attempt: Int) -> Text? { name }
