@@ -48,6 +48,8 @@ pub fn Alternatives.new(
 
 // Another version of the caller may have saved the names, so they needn't fit the preferred ones.
 fn is_worth_trying(preferred: [Text], remembered: [Text]) -> Bool {
+  claim result == rules.is_worth_trying(preferred, remembered)
+
   remembered.size == preferred.size
     and remembered.map(unicode.name_key) != preferred.map(unicode.name_key)
     and NameSet(remembered).keeps_apart(preferred)

@@ -70,6 +70,21 @@ pub fn Bid.choose(
 
   claim rules.has_chosen(old self, self, old pacer, now)
 
+  // It picks the remembered set first and the preferred one next, whatever the directory lists.
+  // Only a name in use on the device takes it past either.
+  spec start = old @alternatives
+  spec picks_remembered = start.attempt < 0 and not start.is_ruled_out(0, old in_use)
+  spec picks_preferred =
+    start.attempt < 1 and not picks_remembered and not start.is_ruled_out(1, old in_use)
+
+  claim if rules.needs_names(old self, now) and picks_remembered {
+    @phase is :probing(0) and start.remembered == @set.names and @alternatives.attempt == 0
+  }
+
+  claim if rules.needs_names(old self, now) and picks_preferred {
+    @phase is :probing(0) and start.preferred == @set.names and @alternatives.attempt == 1
+  }
+
   // The directory can put an attempt off, but never rules one out, and a bid only gives up when
   // nothing is still put off.
   claim every attempt in (old @alternatives).reached() + 1..@alternatives.reached() + 1 {
@@ -86,6 +101,8 @@ pub fn Bid.choose(
 
   // An entry may be stale, so what was skipped is tried before the claim gives up.
   var search = @search(in_use)
+  prove if start.attempt < 1 < @alternatives.attempt { @alternatives.is_ruled_out(1, in_use) }
+  prove if picks_preferred { search is :picked and @alternatives.attempt == 1 }
   if search is :ran_out and @alternatives.go_back() { search = @search(in_use) }
 
   match search {
@@ -121,16 +138,22 @@ fn Bid.search(edit self, in_use: Set<Text>) -> Search {
 
   claim @id == old @id and @phase is :choosing
   claim @alternatives.preferred == old @alternatives.preferred
+  claim identical(@alternatives.remembered, old @alternatives.remembered)
   claim identical(@alternatives.rename, old @alternatives.rename)
   claim @alternatives.skipping == old @alternatives.skipping and @alternatives.attempt > start
   claim every passed in start + 1..@alternatives.attempt {
     @alternatives.is_ruled_out(passed, in_use)
   }
 
+  // It always gets as far as the preferred set, unless it picks the remembered one.
+  claim if @alternatives.attempt < 1 {
+    result is :picked and not (old @alternatives).is_ruled_out(0, in_use)
+  }
+
   claim match result {
     :picked => @alternatives.offers(@set.names) and every key in @set.keys { not in_use.has(key) }
     :paused => @alternatives.is_ruled_out(@alternatives.attempt, in_use)
-    :ran_out => @alternatives.has_run_out()
+    :ran_out => @alternatives.attempt > 1 and @alternatives.has_run_out()
   }
 
   // A rename function may offer the same name forever, so the search stops after a while, and

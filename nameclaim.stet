@@ -89,7 +89,7 @@ pub fn Device.claim(
   // It adds a bid that has made no progress, under a new id, and leaves the others alone.
   claim Int(result) == old @claims_made
   claim @bids.size == old @bids.size + 1 and identical(@bids[..old @bids.size], old @bids)
-  claim rules.is_new(@bids[old @bids.size], result, preferred, now)
+  claim rules.is_new(@bids[old @bids.size], result, preferred, remembered, now)
   claim identical(@bids[old @bids.size].alternatives.rename, old rename)
 
   id = ClaimId(@claims_made)

@@ -24,12 +24,17 @@ import ./timing { Timing }
 pub type Names = List<Text> where not it.is_empty()
 
 // Every call that can change a device.
-pub type Call = start_claim(Names, Rename) | hear(Message) | tick | release(ClaimId) | rejoin
+pub type Call =
+  | start_claim(Names, Rename, List<Text>)
+  | hear(Message)
+  | tick
+  | release(ClaimId)
+  | rejoin
 
 fn perform(edit device: Device, call: Call, now: MonotonicTime) -> Output {
   match call {
-    :start_claim(names, rename) => {
-      _ = device.claim(names, rename, now)
+    :start_claim(names, rename, remembered) => {
+      _ = device.claim(names, rename, now, remembered)
       Output {}
     }
     :hear(message) => device.hear(message, now)

@@ -32,6 +32,13 @@ pub spec fn keeps_apart(preferred: [Text], names: [Text]) -> Bool {
   }
 }
 
+// Whether remembered names could stand in for the preferred ones, and aren't just those.
+pub spec fn is_worth_trying(preferred: [Text], remembered: [Text]) -> Bool {
+  remembered.size == preferred.size
+    and keeps_apart(preferred, remembered)
+    and any i, name in preferred { unicode.name_key(name) != unicode.name_key(remembered[i]) }
+}
+
 pub spec fn message_for(bid: Bid, sender: DeviceId, kind: Kind) -> Message {
   Message { sender, kind, names: bid.set.names }
 }
@@ -45,6 +52,7 @@ pub spec fn event_for(bid: Bid, change: Change) -> Event {
 pub spec fn has_moved_on(before: Bid, after: Bid) -> Bool {
   after.id == before.id
     and after.alternatives.preferred == before.alternatives.preferred
+    and after.alternatives.remembered == before.alternatives.remembered
     and identical(after.alternatives.rename, before.alternatives.rename)
     and match (before.alternatives.skipping, after.alternatives.skipping) {
       (:since(first), :gone_back) => after.alternatives.attempt >= first
@@ -138,10 +146,22 @@ pub spec fn is_scheduled(
 
 // Claiming and rejoining
 
-pub spec fn is_new(bid: Bid, id: ClaimId, preferred: [Text], now: MonotonicTime) -> Bool {
+pub spec fn is_new(
+  bid: Bid,
+  id: ClaimId,
+  preferred: [Text],
+  remembered: [Text],
+  now: MonotonicTime,
+) -> Bool {
+  is_at_start = if is_worth_trying(preferred, remembered) {
+    bid.alternatives.remembered == remembered and bid.alternatives.attempt == -1
+  } else {
+    bid.alternatives.remembered is none and bid.alternatives.attempt == 0
+  }
+
   bid.id == id
     and bid.alternatives.preferred == preferred
-    and bid.alternatives.attempt == 0
+    and is_at_start
     and bid.phase is :choosing
     and bid.due == now
 }
