@@ -102,7 +102,6 @@ pub fn Bid.choose(
   // An entry may be stale, so what was skipped is tried before the claim gives up.
   var search = @search(in_use)
   prove if start.attempt < 1 < @alternatives.attempt { @alternatives.is_ruled_out(1, in_use) }
-  prove if picks_preferred { search is :picked and @alternatives.attempt == 1 }
   if search is :ran_out and @alternatives.go_back() { search = @search(in_use) }
 
   match search {
