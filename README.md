@@ -49,7 +49,7 @@ This finds that Kitchen is taken, skips "Kitchen (2)" without a probe, and gains
 | Call | What it does |
 |-|-|
 | `Device(id, rng, timing)` | Makes a device. `timing` is optional. |
-| `claim(names, rename, now)` | Starts to claim one or more names as a set, and returns a `ClaimId`. |
+| `claim(names, rename, now, remembered)` | Starts to claim one or more names as a set, and returns a `ClaimId`. `remembered` is optional. |
 | `hear(message, now)` | Takes in a message from the channel. The device's own are ignored. |
 | `tick(now)` | Does whatever has come due. |
 | `next_tick()` | Says when to call `tick`. Ask again after each of the other calls. |
@@ -70,11 +70,46 @@ A holder beats a device that's still probing, and between equals the id that sor
 
 That slowed wait is the longer of `slowdown` and `deferral + max_jitter + probe_interval * (probe_count + 1)`, with jitter added. So on a slow channel it grows, to let a weaker rival finish its probes.
 
+## Keeping names after a restart
+
+Save the names of each `gained` event, and give the latest back as `remembered`, along with the same preferred names as ever:
+
+```stet
+import io
+import json
+import local/nameclaim { ClaimId, Device, Output, numbered }
+
+// Call this at start-up.
+fn claim_kitchen(edit device: Device, now: MonotonicTime) -> ClaimId {
+  saved = io.read_text("kitchen.json") catch io.Error { reason: :missing, .. } { "[]" }
+  remembered = json.decode<List<Text>>(saved)
+  device.claim(["Kitchen", "Kitchen Speaker"], numbered, now, remembered)
+}
+
+// Call this with each Output, after you've sent its broadcasts.
+fn save_names(output: Output, kitchen: ClaimId) {
+  for event in output.events {
+    if event.claim_id == kitchen and event.change is :gained {
+      io.save("kitchen.json", json.encode(event.names))
+    }
+  }
+}
+```
+
+The claim tries the remembered set first, spelled as given, even if the preferred set is free, and treats it as any other. If it gives way to a holder, before or after it's gained, that's one conflict, and the claim goes on to the preferred set and then to attempt 2. `rename` is only given preferred names, so you never get "Kitchen (2) (2)". An alternative that repeats the remembered names is like any other.
+
+The claim goes on as one without remembered names, with no panic or event, if:
+
+- There isn't exactly one for each preferred name.
+- Each is the same name as the preferred one in its place.
+- They're unusable: two are the same, though the preferred names in those places aren't.
+- Another of the device's claims is using one when this claim picks its set.
+
 ## The directory
 
 Every device remembers the announcements that it hears, even if it has no claims. A probe, announcement or goodbye removes each of its sender's entries that shares a name with it, and an announcement with any names then adds its own. An entry expires when three times this device's `max_announce_interval` has passed since it was last announced, which is 90 s by default and needs no tick. There are at most 10,000, and one more drops the one whose last announcement was heard first. No event tells you of a change.
 
-**Skipping.** A claim never skips its preferred set, and the directory never interrupts its probes. But if it picks an alternative with a listed name, it looks through the next 1,000 attempts for the first usable set with no name that's listed or that the device is using, and goes straight there. The look stops early where `rename` returns none, or at the tenth unusable set in a row. If it finds nothing, the claim probes for the set that it picked. A claim that has skipped, and would give up, goes back to the first alternative that it skipped, and carries on from there without looking ahead again.
+**Skipping.** A claim never skips its remembered or preferred set, and the directory never interrupts its probes. But if it picks an alternative with a listed name, it looks through the next 1,000 attempts for the first usable set with no name that's listed or that the device is using, and goes straight there. The look stops early where `rename` returns none, or at the tenth unusable set in a row. If it finds nothing, the claim probes for the set that it picked. A claim that has skipped, and would give up, goes back to the first alternative that it skipped, and carries on from there without looking ahead again.
 
 **Roll calls.** Hearing one brings each held set's next routine announcement forward to now plus jitter, but to no sooner than `announce_interval` after its last. So by default everyone answers within a second. A device with an older version of this package refuses the packet and doesn't answer, but its routine announcements are still listed.
 
@@ -112,19 +147,20 @@ A claim that insists also keeps its free names from the other claims on its own 
 
 ## What's proved
 
-These are about the calls on a `Device`, made in any order and with any `Timing`. Each call's claims are in nameclaim.stet, in words that rules.stet defines, and those about several calls are in laws/. The ones about skipping are in bid.stet and alternatives.stet.
+These are about the calls on a `Device`, made in any order and with any `Timing`. Each call's claims are in nameclaim.stet, in words that rules.stet defines, and those about several calls are in laws/. The ones about skipping and remembered names are in bid.stet and alternatives.stet.
 
 - **Probing.** A set is gained only after the device has returned all its probes as broadcasts, each with the whole set and its full wait, and with no rejoin, and no holder or stronger prober heard for any of its names, since the first. Once that's so for a claim, its next tick does gain the set.
 - **Events.** `held_names` never changes without a `gained`, `lost` or `released` event for the whole set, and those events never come without that change. A claim only ends by `release` or with a `gave_up` event, and its id is never reused.
 - **Rivals.** When two devices that want or hold a name each hear the other's probe or announcement, they pick the same winner. The winner's claim is untouched. The loser stops holding the set, or drops its probes so far, and then either waits or looks for other names. That includes a device that has picked its names but not yet sent a probe. That covers one exchange, in which neither has moved on since it spoke.
 - **Unique names.** Two devices never hold the same name at once, if from the start each probe that one's `tick` returns reaches the other, and the answers come back before either makes another call. That's so however their timings differ, however late they tick, and whatever becomes of their other messages.
 - **Echoes.** A device's own message changes nothing and produces nothing.
-- **Sets.** A set is held whole or not at all, and has as many names as were asked for. They're the preferred ones, or what your `rename` returned for one attempt, in the same order. Names that differ in the preferred set differ in every set that's probed for or held. No two of a device's claims probe for or hold the same name.
+- **Sets.** A set is held whole or not at all, and has as many names as were asked for. They're the remembered ones, the preferred ones, or what your `rename` returned for the preferred ones at one attempt, in the same order. Names that differ in the preferred set differ in every set that's probed for or held. No two of a device's claims probe for or hold the same name.
 - **Defending.** A rival's probe never takes a held name, and is always answered with the whole set. A holder's announcements come due at waits that double from `announce_interval` to `max_announce_interval`, unless a roll call brings one forward, and `next_tick` is never later than anything that's due.
 - **Slowing down.** Every set that gives way to an announcement is counted as a conflict, held or not, and nothing but time clears the count. While a device is slowed, each round of probes that it schedules keeps the whole slowed wait given above, whether that follows a new claim, a rename, a rival's probe or a rejoin. Probes that were already scheduled go on, and so do answers.
 - **Time for a rival.** That wait is long enough for a rival with the same timing to defer, send all its probes and gain its set. That's counted from when the rival hears the probe, and supposes that it ticks on time, hears no other objection, and is neither slowed nor still keeping a slowed wait.
 - **The directory.** `entries` lists a set only if another device announced just those names, that announcement hasn't expired, and there's been no withdrawal or rejoin since. An announced set stays listed until one of those happens, unless an announcement arrives while 10,000 entries are stored, counting expired ones. No more than that are ever stored.
 - **Skipping.** The directory can put an alternative off, but never rules one out, and never skips the preferred set. A claim only gives up where `rename` returns none or ten sets in a row are unusable, and only once each earlier attempt has been chosen for probing, was unusable, or had a name in use on the device. That's proved of the step that chooses a claim's names. That it's told only of names that the device really uses is only tested.
+- **Remembered names.** They're ignored in just the first three cases listed above. Otherwise they're the first set that a claim picks, spelled as given, and the preferred set is the next. Only a name in use on the device takes it past either, whatever the directory lists. As with skipping, that's proved of the step that chooses names, and that it's told only of names really in use is only tested.
 - **Roll calls.** One changes no entry, and nothing about a claim but when a held set is next announced, which it moves as described above and never puts off. However many arrive, the ticks that announce a set are at least `announce_interval` apart for as long as it's held.
 - **Messages.** A message decodes to what was encoded.
 
@@ -134,6 +170,7 @@ The proofs cover calls that return, and take Stet's `unicode.name_key` as the me
 
 - That a whole network settles on unique names after splits, merges and lost, repeated or delayed messages. Also that nobody has to give a name back on a channel that only delays messages, by less than half a `probe_interval`. Both are simulated, and haven't been run over real sockets.
 - That a claim picks the first usable alternative that the device isn't using, without waiting for the unusable ones, and which set it then skips to. Also that it does go back or give up as soon as there are no more or ten in a row are unusable, and which names `gave_up` lists.
+- That `rename` is never called with anything but a preferred name, and that a claim that's past its remembered names takes the same steps, at the same times, as one without them. Also that 50 simulated devices get their old names back within a second.
 - The order of `entries` and that it lists nothing twice, what `holder_of` returns, which entry a full directory drops, and the message that `roll_call` returns. test/full_directory.stet times `hear` with a full directory.
 - That a weaker device really gets the free name of a partly taken set that one claim insists on. That's simulated with three devices that share a timing.
 - That the jitter is really spread out. Only its limits are proved.
