@@ -1,0 +1,25 @@
+# Reviews
+
+## 2027-01-07, at 366dd31
+
+**No bug found.** I tried the package from a separate program that imports it:
+
+- 6,000 random networks of six devices, with overlapping sets, remembered names, varied timings, merges, rejoins and roll calls. Nobody lost a name before the merge. Afterwards every claim held unique names, and every device's `holder_of` was right.
+- 200 Kitchens that start together or merge, with and without remembered names, and two devices that merge with the same 10,000 claims.
+- Every mix of the smallest and largest `Timing` values, at both ends of the clock. Nothing panicked.
+- Two million damaged packets, and a message with two million names.
+- Odd spellings, blank names, swapped remembered names, and both of README.md's examples.
+
+### For the owner to decide
+
+Each of these follows the written rules, but could hurt a user. The timing is the default unless it's given.
+
+1. **A claim can skip a free name and never get any.** Its `rename` stops counting at 3, as `"{name} ({min(attempt, 3)})"` does. Others hold "Kitchen" and "Kitchen (3)". A new device has heard only "Kitchen (2)" announced when it claims "Kitchen", and that holder is silent until its goodbye a second later. The claim skips to "Kitchen (3)" and insists on it. After 24 hours it has no name and no event. Without that entry, it gains "Kitchen (2)" within a second. The directory's ticket only sends a claim back when it would give up, which this one never does. README.md called it proved that the directory never rules an alternative out, and now names this case. Should such a claim go back too?
+2. **A claim can give up on a free name without probing for it.** Another device holds B. Mine claims A and B as a set, numbered, and then A alone, with a `rename` that returns none. The second claim gives up at the first tick. The first moves on to "A (2)" and "B (2)", so nobody ever holds A. Should a claim wait while the one in its way is only probing?
+3. **One claim's remembered name can cost another its preferred name.** A device claims "Kitchen" remembering "Den", and then "Den" remembering "Den". The first gains "Den", and the second "Den (2)". Rule 14 in NOTES.md only holds of a claim's own remembered names.
+4. **An insisting device can keep free names from a weaker one,** as README.md warns. A rival with a `probe_interval` of 5 s had no name after an hour. Nor had one with the same timing, whose 30 names were each wanted by a different insisting claim. No event tells the app that it's stuck.
+5. **Some names in capitals count as different names.** Two devices kept "IŞIK" and "Işık", and likewise "İPEK" and "ipek", and "ΚΟΥΖΙΝΑ" and "Κουζίνα". So did "Kitchen" with and without a zero-width space. That's how `unicode.name_key` compares them.
+6. **A newcomer whose link is down for its first second can take an established name.** "a" had held "Kitchen" for 100 s. "z" probed unheard and gained it too, and "a" lost it once the link came up. The app has to call `rejoin` then. Two devices with one id both kept "Kitchen" for the hour that I ran them, and one forged announcement took a name.
+7. **A crowd without remembered names settles slowly.** The last of 200 numbered Kitchens had no name for 18 minutes. With remembered names, all had theirs in a second.
+8. **`holder_of` can name a device that has gone,** for 90 s, even though the real holder has announced since.
+9. **README.md's example of saving names fails at start-up if kitchen.json is empty or cut short.** It could start without remembered names instead.
