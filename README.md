@@ -145,26 +145,32 @@ A claim insists if its `rename` keeps offering the same names. If one of them is
 
 A claim that insists also keeps its free names from the other claims on its own device, which look for alternatives.
 
+A claim that skips an alternative, and then insists on a later one that's taken, never goes back. It gets no name and no event, even if the one that it skipped is free. So have `rename` return none when it has no new names to offer.
+
 ## What's proved
 
-These are about the calls on a `Device`, made in any order and with any `Timing`. Each call's claims are in nameclaim.stet, in words that rules.stet defines, and those about several calls are in laws/. The ones about skipping and remembered names are in bid.stet and alternatives.stet.
+These hold for calls made in any order, and with any `Timing`.
 
-- **Probing.** A set is gained only after the device has returned all its probes as broadcasts, each with the whole set and its full wait, and with no rejoin, and no holder or stronger prober heard for any of its names, since the first. Once that's so for a claim, its next tick does gain the set.
+- **Probing.** A set is gained only after all its probes have been broadcast, each with the whole set and its full wait. The count starts again after a rejoin, or on hearing a holder or a stronger prober of any of its names. Once the last wait is over, the next tick does gain the set.
 - **Events.** `held_names` never changes without a `gained`, `lost` or `released` event for the whole set, and those events never come without that change. A claim only ends by `release` or with a `gave_up` event, and its id is never reused.
-- **Rivals.** When two devices that want or hold a name each hear the other's probe or announcement, they pick the same winner. The winner's claim is untouched. The loser stops holding the set, or drops its probes so far, and then either waits or looks for other names. That includes a device that has picked its names but not yet sent a probe. That covers one exchange, in which neither has moved on since it spoke.
-- **Unique names.** Two devices never hold the same name at once, if from the start each probe that one's `tick` returns reaches the other, and the answers come back before either makes another call. That's so however their timings differ, however late they tick, and whatever becomes of their other messages.
+- **Rivals.** When two devices want or hold a name, and each hears the other before either has moved on, they pick the same winner. The winner's claim is untouched. The loser stops holding the set, or drops any probes so far, and then either waits or looks for other names.
+- **Unique names.** Two devices never hold the same name at once, provided that every probe from a `tick` reaches the other device, and its answers come back, before either makes another call. That's so however their timings differ, however late they tick, and whatever becomes of their other messages.
 - **Echoes.** A device's own message changes nothing and produces nothing.
 - **Sets.** A set is held whole or not at all, and has as many names as were asked for. They're the remembered ones, the preferred ones, or what your `rename` returned for the preferred ones at one attempt, in the same order. Names that differ in the preferred set differ in every set that's probed for or held. No two of a device's claims probe for or hold the same name.
 - **Defending.** A rival's probe never takes a held name, and is always answered with the whole set. A holder's announcements come due at waits that double from `announce_interval` to `max_announce_interval`, unless a roll call brings one forward, and `next_tick` is never later than anything that's due.
-- **Slowing down.** Every set that gives way to an announcement is counted as a conflict, held or not, and nothing but time clears the count. While a device is slowed, each round of probes that it schedules keeps the whole slowed wait given above, whether that follows a new claim, a rename, a rival's probe or a rejoin. Probes that were already scheduled go on, and so do answers.
-- **Time for a rival.** That wait is long enough for a rival with the same timing to defer, send all its probes and gain its set. That's counted from when the rival hears the probe, and supposes that it ticks on time, hears no other objection, and is neither slowed nor still keeping a slowed wait.
+- **Slowing down.** Every set that gives way to an announcement is counted as a conflict, held or not, and nothing but time clears the count. While a device is slowed, each new round of probes keeps the whole slowed wait. Probes that were already scheduled go on, and so do answers.
+- **Time for a rival.** The slowed wait is long enough for a rival with the same timing to defer, send all its probes and gain its set. That supposes that the rival hears the probe at once, ticks on time, hears no other objection, and isn't held back by a slowdown of its own.
 - **The directory.** `entries` lists a set only if another device announced just those names, that announcement hasn't expired, and there's been no withdrawal or rejoin since. An announced set stays listed until one of those happens, unless an announcement arrives while 10,000 entries are stored, counting expired ones. No more than that are ever stored.
-- **Skipping.** The directory can put an alternative off, but never rules one out, and never skips the preferred set. A claim only gives up where `rename` returns none or ten sets in a row are unusable, and only once each earlier attempt has been chosen for probing, was unusable, or had a name in use on the device. That's proved of the step that chooses a claim's names. That it's told only of names that the device really uses is only tested.
-- **Remembered names.** They're ignored in just the first three cases listed above. Otherwise they're the first set that a claim picks, spelled as given, and the preferred set is the next. Only a name in use on the device takes it past either, whatever the directory lists. As with skipping, that's proved of the step that chooses names, and that it's told only of names really in use is only tested.
-- **Roll calls.** One changes no entry, and nothing about a claim but when a held set is next announced, which it moves as described above and never puts off. However many arrive, the ticks that announce a set are at least `announce_interval` apart for as long as it's held.
+- **Skipping.** The directory never skips the preferred set, and a claim never gives up on its word alone. A claim only gives up where `rename` returns none or ten sets in a row are unusable. By then each earlier attempt has been chosen for probing, was unusable, or had a name in use on the device. A claim whose alternatives never run out doesn't go back to one that it skipped.
+- **Remembered names.** They're the first set that a claim picks, spelled as given, and the preferred set is the next, whatever the directory lists. Only a name in use on the device takes the claim past either. They're ignored just when there are too few or too many, they match the preferred names, or they're unusable.
+- **Roll calls.** Hearing one changes only when held sets are next announced, and never puts that off. However many arrive, a held set's routine announcements are at least `announce_interval` apart.
 - **Messages.** A message decodes to what was encoded.
 
-The proofs cover calls that return, and take Stet's `unicode.name_key` as the meaning of "the same name". They stop at the `Output`, so they can't show that you send it.
+The rules on skipping and on the order of sets are proved of the step that chooses a claim's names. That `tick` tells that step only of names that the device is really using is only tested.
+
+The proofs cover calls that return, and stop at the `Output`, so they can't show that you send it. They take Stet's `unicode.name_key` as the meaning of "the same name". It doesn't follow Turkish capitals, so two devices can hold "IŞIK" and "Işık".
+
+Each call's claims are in nameclaim.stet, in words that rules.stet defines, and those about several calls are in laws/. The ones about choosing names are in bid.stet and alternatives.stet.
 
 ## What's only tested
 
