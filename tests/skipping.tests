@@ -118,6 +118,46 @@ test "a claim that goes back gets past the device's own names again without a pa
   expect run_until(edit device, 200ms) == ["200 probe A-3"]
 }
 
+fn counting_to(name: Str, attempt: Int, last: Int) -> Text? { numbered(name, min(attempt, last)) }
+
+// Has the device skip "Kitchen (2)" at 100 ms, and hear "Kitchen (3)" announced at 200 ms.
+fn skip_and_lose(edit device: Device, take rename: Rename) {
+  hear_taken(edit device, "Kitchen (2)")
+  claim_and_lose(edit device, ["Kitchen"], rename)
+  expect run_until(edit device, 200ms) == ["100 probe Kitchen (3)"]
+  hear_taken(edit device, "Kitchen (3)", 200ms)
+}
+
+test "a claim goes back to the alternative that it skipped if its rename repeats itself" {
+  var device = new_device()
+  skip_and_lose(edit device, counting_to(_, _, 3))
+  expect run_until(edit device, 950ms) == gain_from(200, "Kitchen (2)")
+}
+
+test "a claim doesn't go back while its rename has new names" {
+  var device = new_device()
+  skip_and_lose(edit device, numbered)
+  expect run_until(edit device, 950ms) == gain_from(200, "Kitchen (4)")
+}
+
+test "a claim that has gone back insists on a repeat" {
+  var device = new_device()
+  skip_and_lose(edit device, counting_to(_, _, 3))
+  expect run_until(edit device, 300ms) == ["200 probe Kitchen (2)"]
+  hear_taken(edit device, "Kitchen (2)", 300ms)
+  expect run_until(edit device, 400ms) == ["300 probe Kitchen (3)"]
+  hear_taken(edit device, "Kitchen (3)", 400ms)
+  expect run_until(edit device, 1150ms) == gain_from(400, "Kitchen (3)")
+}
+
+test "a claim goes back at once if its rename repeats a name that the device is using" {
+  var device = new_device()
+  _ = device.claim(["Kitchen (4)"], numbered, at(0s))
+  skip_and_lose(edit device, counting_to(_, _, 4))
+  expect run_until(edit device, 950ms).filter(line => line.contains("gained"))
+    == ["750 gained Kitchen (4)", "950 gained Kitchen (2)"]
+}
+
 // An offer has a room for "Left" and one for "Right", so it's unusable if they're the same.
 type Room = Int where 0 <= it < 7
 type Offer = (Room, Room)
