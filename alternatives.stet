@@ -107,6 +107,20 @@ pub spec fn Alternatives.has_run_out(self) -> Bool {
     or every attempt in @attempt - 9..@attempt + 1 { @is_unusable(attempt) }
 }
 
+// Whether the next usable attempt gives the same names as these, place by place.
+pub spec fn Alternatives.is_about_to_repeat(self, names: [Text]) -> Bool {
+  any next in @attempt + 1..@attempt + 11 {
+    @gives(next, names) and every between in @attempt + 1..next { @is_unusable(between) }
+  }
+}
+
+spec fn Alternatives.gives(self, attempt: Int, names: [Text]) -> Bool {
+  1 < attempt <= Int.max_value() and names.size == @preferred.size and every i, name in @preferred {
+    @rename(name, attempt) is some(renamed)
+      and unicode.name_key(renamed) == unicode.name_key(names[i])
+  }
+}
+
 // Returns the next set that doesn't give two things one name, or none if the claim should give up.
 pub fn Alternatives.next_usable(edit self) -> NameSet? {
   claim @preferred == old @preferred and identical(@rename, old @rename)

@@ -92,6 +92,13 @@ pub fn Bid.choose(
       or (attempt == @alternatives.attempt and @phase is :probing(0) | :exhausted)
   }
 
+  // Nor does it insist on a set while anything is still put off.
+  spec would_insist = start.skipping is :since(_) and start.is_about_to_repeat(old @set.names)
+
+  claim if rules.needs_names(old self, now) and would_insist {
+    @alternatives.skipping is :gone_back
+  }
+
   claim (result == :give_up) == (@phase is :exhausted and old @phase is not :exhausted)
   claim if result == :give_up {
     @alternatives.reached() == @alternatives.attempt and @alternatives.has_run_out()

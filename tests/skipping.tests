@@ -162,7 +162,7 @@ test "a claim goes back at once if its rename repeats a name that the device is 
 type Room = Int where 0 <= it < 7
 type Offer = (Room, Room)
 type Repeats = Int where 1 <= it <= 10
-type Run = once(Offer) | unusable(Repeats)
+type Run = once(Offer) | twice(Offer) | unusable(Repeats)
 type Runs = List<Run> where it.size <= 16
 type Rooms = List<Room> where it.size <= 2
 
@@ -170,6 +170,14 @@ type Rooms = List<Room> where it.size <= 2
 type News { taken: Rooms, freed: Rooms, is_much_later: Bool }
 
 fn room_name(room: Room) -> Text { "Room {room}" }
+
+fn offers_in(runs: Runs) -> List<Offer> {
+  runs.flat_map(run => match run {
+    :once(offer) => List.filled(1, offer)
+    :twice(offer) => List.filled(2, offer)
+    :unusable(repeats) => List<Offer>.filled(repeats, (0, 0))
+  })
+}
 
 fn from_offers(name: Str, attempt: Int, offers: List<Offer>) -> Text? {
   (left, right) = try offers.get(attempt - 2)
@@ -205,11 +213,20 @@ fn Model.is_listed(self, position: Int, now: Duration) -> Bool {
   [left, right].any(room => @heard.get(room) is some(then) and now - then < 90s)
 }
 
+// Whether a usable offer equals the one before it, from the last that was chosen to this position.
+fn Model.repeats_by(self, position: Int) -> Bool {
+  usable = @offers[@next - 1..position + 1].filter(((left, right)) => left != right)
+  usable.chunks_by(offer => offer).any(run => run.size > 1)
+}
+
 // Returns none if the claim gives up.
 fn Model.choose(edit self, now: Duration) -> Offer? {
-  if @candidates(@next).is_empty() and not @has_gone_back {
-    @next = try @skipped.first()
-    @has_gone_back = true
+  if not @has_gone_back and @skipped.first() is some(first_skipped) {
+    goes_on = @candidates(@next).first() is some(position) and not @repeats_by(position)
+    if not goes_on {
+      @next = first_skipped
+      @has_gone_back = true
+    }
   }
 
   candidates = @candidates(@next)
@@ -239,11 +256,7 @@ test "a claim whose every probe is disputed skips and goes back as a plain model
   own: Room?,
   news: [News; 4],
 ) {
-  offers = runs.flat_map(run => match run {
-    :once(offer) => List.filled(1, offer)
-    :unusable(repeats) => List<Offer>.filled(repeats, (0, 0))
-  })
-
+  offers = offers_in(runs)
   var device = new_device(Timing { ..exact, conflict_limit: 1000 }), now = 1s
   var model = Model { offers, own: Set() }
   if own is some(room) {
@@ -287,4 +300,39 @@ test "a claim whose every probe is disputed skips and goes back as a plain model
 
   // Whatever was listed, it gave up only after a probe for everything that it could have had.
   expect model.candidates(0).all(position => probed.has(offers[position]))
+}
+
+// After the offers, it keeps to "Last Left" and "Last Right", though not at every attempt and not
+// always spelled alike.
+fn ending_in_one_set(name: Str, attempt: Int, offers: List<Offer>, every_nth: Int) -> Text? {
+  if attempt - 2 < offers.size { return from_offers(name, attempt, offers) }
+  if (attempt - 2 - offers.size) % every_nth != 0 { return "Spare" }
+  if attempt % 3 == 0 { " LAST {name}" } else { "Last {name}" }
+}
+
+test "whatever is listed, a claim whose rename ends in one set probes for all the others" (
+  runs: Runs,
+  every_nth: Repeats,
+  stale: [Room; 3],
+  is_last_in_use: Bool,
+) {
+  offers = offers_in(runs)
+  var device = new_device(Timing { ..exact, conflict_limit: 1000 })
+  for room in stale { hear_taken(edit device, room_name(room)) }
+  if is_last_in_use { _ = device.claim(["Last Right"], unchanged, at(0s)) }
+  _ = device.claim(["Left", "Right"], ending_in_one_set(_, _, offers, every_nth), at(0s))
+
+  // Every probe is disputed at once. It takes one pass over the offers, and at most one more.
+  var probed = List<List<Text>>()
+  for _ in 0..2 * offers.size + 4 {
+    for sent in device.tick(at(0s)).broadcasts.filter(each => each.names.size == 2) {
+      probed.push(sent.names)
+      hear_taken(edit device, sent.names[0])
+    }
+  }
+
+  for position in Model { offers, own: Set() }.candidates(0) {
+    (left, right) = offers[position]
+    expect probed.has([room_name(left), room_name(right)])
+  }
 }
