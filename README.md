@@ -109,7 +109,9 @@ The claim goes on as one without remembered names, with no panic or event, if:
 
 Every device remembers the announcements that it hears, even if it has no claims. A probe, announcement or goodbye removes each of its sender's entries that shares a name with it, and an announcement with any names then adds its own. An entry expires when three times this device's `max_announce_interval` has passed since it was last announced, which is 90 s by default and needs no tick. There are at most 10,000, and one more drops the one whose last announcement was heard first. No event tells you of a change.
 
-**Skipping.** A claim never skips its remembered or preferred set, and the directory never interrupts its probes. But if it picks an alternative with a listed name, it looks through the next 1,000 attempts for the first usable set with no name that's listed or that the device is using, and goes straight there. The look stops early where `rename` returns none, or at the tenth unusable set in a row. If it finds nothing, the claim probes for the set that it picked. A claim that has skipped, and would give up, goes back to the first alternative that it skipped, and carries on from there without looking ahead again.
+**Skipping.** A claim never skips its remembered or preferred set, and the directory never interrupts its probes. But if it picks an alternative with a listed name, it looks through the next 1,000 attempts for the first usable set with no name that's listed or that the device is using, and goes straight there. The look stops early where `rename` returns none, or at the tenth unusable set in a row. If it finds nothing, the claim probes for the set that it picked.
+
+**Going back.** A claim that has skipped goes back if it would give up, or if its `rename` repeats itself. That's when the next usable alternative has the same names, place by place, as the usable one before it, even if the device is using them. It doesn't probe for the repeat, and repeats that it meets while looking ahead don't count. It goes back only once, to the first alternative that it skipped, and carries on from there without looking ahead again.
 
 **Roll calls.** Hearing one brings each held set's next routine announcement forward to now plus jitter, but to no sooner than `announce_interval` after its last. So by default everyone answers within a second. A device with an older version of this package refuses the packet and doesn't answer, but its routine announcements are still listed.
 
@@ -145,7 +147,7 @@ A claim insists if its `rename` keeps offering the same names. If one of them is
 
 A claim that insists also keeps its free names from the other claims on its own device, which look for alternatives.
 
-A claim that skips an alternative, and then insists on a later one that's taken, never goes back. It gets no name and no event, even if the one that it skipped is free. So have `rename` return none when it has no new names to offer.
+A claim can't know what `rename` will offer later, so it only notices one set that's offered twice in a row. It never goes back if `rename` goes round several sets, or keeps one name of a set while it changes another. If those sets are all taken, it gets no name and no event, even if one that it skipped before them is free. So have `rename` return none when it has no new names to offer.
 
 ## What's proved
 
@@ -161,7 +163,7 @@ These hold for calls made in any order, and with any `Timing`.
 - **Slowing down.** Every set that gives way to an announcement is counted as a conflict, held or not, and nothing but time clears the count. While a device is slowed, each new round of probes keeps the whole slowed wait. Probes that were already scheduled go on, and so do answers.
 - **Time for a rival.** The slowed wait is long enough for a rival with the same timing to defer, send all its probes and gain its set. That supposes that the rival hears the probe at once, ticks on time, hears no other objection, and isn't held back by a slowdown of its own.
 - **The directory.** `entries` lists a set only if another device announced just those names, that announcement hasn't expired, and there's been no withdrawal or rejoin since. An announced set stays listed until one of those happens, unless an announcement arrives while 10,000 entries are stored, counting expired ones. No more than that are ever stored.
-- **Skipping.** The directory never skips the preferred set, and a claim never gives up on its word alone. A claim only gives up where `rename` returns none or ten sets in a row are unusable. By then each earlier attempt has been chosen for probing, was unusable, or had a name in use on the device. A claim whose alternatives never run out doesn't go back to one that it skipped.
+- **Skipping.** The directory never skips the preferred set, and a claim never gives up on its word alone. A claim only gives up where `rename` returns none or ten sets in a row are unusable. By then each earlier attempt has been chosen for probing, was unusable, or had a name in use on the device. A claim that has skipped goes back if the next usable alternative repeats the last set that it came to.
 - **Remembered names.** They're the first set that a claim picks, spelled as given, and the preferred set is the next, whatever the directory lists. Only a name in use on the device takes the claim past either. They're ignored just when there are too few or too many, they match the preferred names, or they're unusable.
 - **Roll calls.** Hearing one changes only when held sets are next announced, and never puts that off. However many arrive, a held set's routine announcements are at least `announce_interval` apart.
 - **Messages.** A message decodes to what was encoded.
@@ -175,7 +177,7 @@ Each call's claims are in nameclaim.stet, in words that rules.stet defines, and 
 ## What's only tested
 
 - That a whole network settles on unique names after splits, merges and lost, repeated or delayed messages. Also that nobody has to give a name back on a channel that only delays messages, by less than half a `probe_interval`. Both are simulated, and haven't been run over real sockets.
-- That a claim picks the first usable alternative that the device isn't using, without waiting for the unusable ones, and which set it then skips to. Also that it does go back or give up as soon as there are no more or ten in a row are unusable, and which names `gave_up` lists.
+- That a claim picks the first usable alternative that the device isn't using, without waiting for the unusable ones, and which set it then skips to. Also that it does go back or give up as soon as there are no more or ten in a row are unusable, and which names `gave_up` lists. Also that it goes back for nothing but those and a repeat, and doesn't wait to if it meets the repeat while passing over the device's own names.
 - That `rename` is never called with anything but a preferred name, and that a claim that's past its remembered names takes the same steps, at the same times, as one without them. Also that 50 simulated devices get their old names back within a second.
 - The order of `entries` and that it lists nothing twice, what `holder_of` returns, which entry a full directory drops, and the message that `roll_call` returns. test/full_directory.stet times `hear` with a full directory.
 - That a weaker device really gets the free name of a partly taken set that one claim insists on. That's simulated with three devices that share a timing.

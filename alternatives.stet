@@ -121,6 +121,29 @@ spec fn Alternatives.gives(self, attempt: Int, names: [Text]) -> Bool {
   }
 }
 
+// A repeat of a usable set is usable too, so it's where a search for the next usable one stops.
+pub proof fn Alternatives.the_repeat_comes_next(
+  self,
+  after: Alternatives,
+  last: [Text],
+  next: [Text],
+) {
+  require @is_about_to_repeat(last) and rules.keeps_apart(@preferred, last)
+  require after.preferred == @preferred and identical(after.rename, @rename)
+  require after.offers(next) and rules.keeps_apart(@preferred, next)
+  require after.attempt > @attempt >= 1
+  require every skipped in @attempt + 1..after.attempt { after.is_unusable(skipped) }
+
+  claim rules.are_the_same(next, last)
+
+  prove not @is_unusable(after.attempt)
+  prove every attempt in @attempt + 1..@attempt + 11 {
+    if @gives(attempt, last) { not @is_unusable(attempt) }
+  }
+
+  prove @gives(after.attempt, last)
+}
+
 // Returns the next set that doesn't give two things one name, or none if the claim should give up.
 pub fn Alternatives.next_usable(edit self) -> NameSet? {
   claim @preferred == old @preferred and identical(@rename, old @rename)

@@ -106,7 +106,7 @@ pub fn Bid.choose(
 
   if not @needs_names(now) { return none }
 
-  // An entry may be stale, so what was skipped is tried before the claim gives up.
+  // An entry may be stale, so what was skipped is tried before the claim gives up or insists.
   var search = @search(in_use)
   prove if start.attempt < 1 < @alternatives.attempt { @alternatives.is_ruled_out(1, in_use) }
   if search is :ran_out and @alternatives.go_back() { search = @search(in_use) }
@@ -136,11 +136,14 @@ pub fn Bid.choose(
 
 type Search = picked | paused | ran_out
 
-// Moves the bid's set on to the next usable one with no name in use.
+// Moves the bid's set on to the next usable one with no name in use. While there are skipped
+// alternatives to go back to, a rename that repeats itself counts as having run out.
 fn Bid.search(edit self, in_use: Set<Text>) -> Search {
   proved require @phase is :choosing
 
   spec start = old @alternatives.attempt
+  spec has_skipped = old @alternatives.skipping is :since(_)
+  spec would_insist = has_skipped and (old @alternatives).is_about_to_repeat(old @set.names)
 
   claim @id == old @id and @phase is :choosing
   claim @alternatives.preferred == old @alternatives.preferred
@@ -159,8 +162,10 @@ fn Bid.search(edit self, in_use: Set<Text>) -> Search {
   claim match result {
     :picked => @alternatives.offers(@set.names) and every key in @set.keys { not in_use.has(key) }
     :paused => @alternatives.is_ruled_out(@alternatives.attempt, in_use)
-    :ran_out => @alternatives.attempt > 1 and @alternatives.has_run_out()
+    :ran_out => @alternatives.attempt > 1 and (has_skipped or @alternatives.has_run_out())
   }
+
+  claim if would_insist { result is :ran_out }
 
   // A rename function may offer the same name forever, so the search stops after a while, and
   // resumes later. It has enough tries to get past every name in use, if no name is offered twice.
@@ -172,7 +177,15 @@ fn Bid.search(edit self, in_use: Set<Text>) -> Search {
       @alternatives.is_ruled_out(passed, in_use)
     }
 
-    @set = @alternatives.next_usable() else return :ran_out
+    invariant if would_insist { done == 0 and identical(self, old self) }
+
+    next = @alternatives.next_usable() else return :ran_out
+    prove if would_insist { rules.are_the_same(next.names, @set.names) } by {
+      (old @alternatives).the_repeat_comes_next(@alternatives, @set.names, next.names)
+    }
+
+    if @alternatives.skipping is :since(_) and next.is_same_as(@set) { return :ran_out }
+    @set = next
     if not in_use.has_any(@set.keys) { return :picked }
   }
 

@@ -26,6 +26,14 @@ pub fn NameSet.overlaps(self, other: NameSet) -> Bool {
   @keys.any(key => other.keys.has(key))
 }
 
+// Whether two sets have the same name in each place.
+pub fn NameSet.is_same_as(self, other: NameSet) -> Bool {
+  claim result == rules.are_the_same(@names, other.names)
+
+  // Most sets differ in their keys, which are already worked out.
+  @keys == other.keys and @names.map(unicode.name_key) == other.names.map(unicode.name_key)
+}
+
 // Whether this set only repeats a name in places where the preferred one does too.
 pub fn NameSet.keeps_apart(self, preferred: [Text]) -> Bool {
   proved require preferred.size == @names.size

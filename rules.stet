@@ -19,6 +19,12 @@ pub spec fn share_a_name(ours: [Text], theirs: [Text]) -> Bool {
   }
 }
 
+// Whether two sets have the same name in each place.
+pub spec fn are_the_same(ours: [Text], theirs: [Text]) -> Bool {
+  ours.size == theirs.size
+    and every i, name in ours { unicode.name_key(name) == unicode.name_key(theirs[i]) }
+}
+
 // Whether names that differ in the preferred set also differ in the same places of another.
 pub spec fn keeps_apart(preferred: [Text], names: [Text]) -> Bool {
   opaque

@@ -140,6 +140,21 @@ test "a claim doesn't go back while its rename has new names" {
   expect run_until(edit device, 950ms) == gain_from(200, "Kitchen (4)")
 }
 
+fn swapping(name: Str, attempt: Int) -> Text? {
+  if attempt == 2 { numbered(name, 2) } else if (name == "A") == (attempt == 3) { "X" } else { "Y" }
+}
+
+test "the same names in other places aren't a repeat" {
+  var device = new_device()
+  hear_taken(edit device, "A (2)")
+  claim_and_lose(edit device, ["A", "B"], swapping)
+  expect run_until(edit device, 200ms) == ["100 probe X+Y"]
+  hear_taken(edit device, "X", 200ms)
+  expect run_until(edit device, 300ms) == ["200 probe Y+X"]
+  hear_taken(edit device, "X", 300ms)
+  expect run_until(edit device, 300ms) == ["300 probe A (2)+B (2)"]
+}
+
 test "a claim that has gone back insists on a repeat" {
   var device = new_device()
   skip_and_lose(edit device, counting_to(_, _, 3))
