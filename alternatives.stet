@@ -137,10 +137,6 @@ pub proof fn Alternatives.the_repeat_comes_next(
   claim rules.are_the_same(next, last)
 
   prove not @is_unusable(after.attempt)
-  prove every attempt in @attempt + 1..@attempt + 11 {
-    if @gives(attempt, last) { not @is_unusable(attempt) }
-  }
-
   prove @gives(after.attempt, last)
 }
 

@@ -172,7 +172,6 @@ fn Bid.search(edit self, in_use: Set<Text>) -> Search {
   // An alternative may well repeat the remembered names, so those get a try of their own.
   tries = in_use.size + if @alternatives.is_remembered_next() { 2 } else { 1 }
   for done in 0..tries {
-    invariant @alternatives.attempt >= start + done
     invariant every passed in start + 1..@alternatives.attempt + 1 {
       @alternatives.is_ruled_out(passed, in_use)
     }
