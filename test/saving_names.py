@@ -17,9 +17,14 @@ EXAMPLE = re.search(
 # The rest of the app. It prints each set that it probes for, and stops once it has gained one.
 # Another device holds the names that it's given as arguments.
 MAIN = """
+// This only compiles if no failure can stop the app from starting.
+fn start(edit device: Device, now: MonotonicTime) -> ClaimId fails nothing {
+  claim_kitchen(edit device, now)
+}
+
 fn main() {
   var device = Device("m", random.new(1)), now = Clock.monotonic()
-  kitchen = claim_kitchen(edit device, now)
+  kitchen = start(edit device, now)
   taken = nameclaim.Message {
     sender: "z",
     kind: :announcement,
@@ -89,6 +94,17 @@ def an_app_with_a_missing_or_damaged_file_starts_and_saves_a_good_one():
         assert SAVED.read_bytes() == good, contents
 
 
+def an_app_starts_whatever_is_in_its_file():
+    good = good_file(taken=["Kitchen"])
+    cut_short = [good[:size] for size in range(len(good))]
+    not_text = [good[:at] + b"\xff" + good[at + 1 :] for at in range(len(good))]
+    other_json = [b"null", b"7", b"{}", b"[]", b"[[], []]", b"[" * 100_000, good + good]
+    for contents in cut_short + not_text + other_json:
+        SAVED.write_bytes(contents)
+        assert start(KITCHEN) == gaining(KITCHEN), contents
+
+
 with scratch:
     an_app_gets_its_saved_names_back()
     an_app_with_a_missing_or_damaged_file_starts_and_saves_a_good_one()
+    an_app_starts_whatever_is_in_its_file()
