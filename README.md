@@ -79,10 +79,9 @@ import io
 import json
 import local/nameclaim { ClaimId, Device, Output, numbered }
 
-// Call this at start-up.
+// Call this at start-up. If the file is missing or unreadable, nothing is remembered.
 fn claim_kitchen(edit device: Device, now: MonotonicTime) -> ClaimId {
-  saved = io.read_text("kitchen.json") catch io.Error { reason: :missing, .. } { "[]" }
-  remembered = json.decode<List<Text>>(saved)
+  remembered = json.decode<List<Text>>(io.read("kitchen.json")) catch _ { [] }
   device.claim(["Kitchen", "Kitchen Speaker"], numbered, now, remembered)
 }
 
@@ -181,6 +180,7 @@ Each call's claims are in nameclaim.stet, in words that rules.stet defines, and 
 - That `rename` is never called with anything but a preferred name, and that a claim that's past its remembered names takes the same steps, at the same times, as one without them. Also that 50 simulated devices get their old names back within a second.
 - The order of `entries` and that it lists nothing twice, what `holder_of` returns, which entry a full directory drops, and the message that `roll_call` returns. test/full_directory.stet times `hear` with a full directory.
 - That a weaker device really gets the free name of a partly taken set that one claim insists on. That's simulated with three devices that share a timing.
+- The example of saving names. test/saving_names.py builds it from this page, and restarts it with good and damaged files.
 - That the jitter is really spread out. Only its limits are proved.
 - Which spellings count as one name, the bytes on the wire, and that other packets are refused.
 
