@@ -9,6 +9,7 @@ import tempfile
 from pathlib import Path
 
 KITCHEN = ("Kitchen", "Kitchen Speaker")
+DEN = ("Den", "Den Speaker")
 
 EXAMPLE = re.search(
     r"## Keeping names after a restart.*?```stet\n(.*?)```", Path("README.md").read_text(), re.S
@@ -104,7 +105,13 @@ def an_app_starts_whatever_is_in_its_file():
         assert start(KITCHEN) == gaining(KITCHEN), contents
 
 
+def a_renamed_speaker_gains_its_new_names():
+    good_file(taken=["Kitchen"])
+    assert start(DEN) == gaining(DEN)
+
+
 with scratch:
     an_app_gets_its_saved_names_back()
     an_app_with_a_missing_or_damaged_file_starts_and_saves_a_good_one()
     an_app_starts_whatever_is_in_its_file()
+    a_renamed_speaker_gains_its_new_names()
