@@ -110,8 +110,35 @@ def a_renamed_speaker_gains_its_new_names():
     assert start(DEN) == gaining(DEN)
 
 
+def saved_names_only_come_back_for_the_preferred_names_that_they_were_gained_for():
+    wishes = [
+        KITCHEN,
+        DEN,
+        ("kitchen", "Kitchen Speaker"),
+        ("Kitchen ", "Kitchen Speaker"),
+        ("Kitchen", "Den Speaker"),
+        ("Kitchen Speaker", "Kitchen"),
+        ("Kitchen (2)", "Kitchen Speaker (2)"),
+        ("Kitchen",),
+    ]
+    for before in wishes:
+        for taken in [[], before]:
+            for after in wishes:
+                SAVED.unlink()
+                gained = start(before, taken)[-1].removeprefix("announcement ").split("+")
+                expected = gained if after == before else after
+                assert start(after) == gaining(expected), (before, taken, after)
+
+
+def names_that_were_saved_without_their_preferred_ones_are_ignored():
+    SAVED.write_text(literal(["Kitchen (2)", "Kitchen Speaker (2)"]))
+    assert start(DEN) == gaining(DEN)
+
+
 with scratch:
     an_app_gets_its_saved_names_back()
     an_app_with_a_missing_or_damaged_file_starts_and_saves_a_good_one()
     an_app_starts_whatever_is_in_its_file()
     a_renamed_speaker_gains_its_new_names()
+    saved_names_only_come_back_for_the_preferred_names_that_they_were_gained_for()
+    names_that_were_saved_without_their_preferred_ones_are_ignored()
