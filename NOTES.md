@@ -19,7 +19,7 @@ None.
 13. My `rename` is only ever given a preferred name.
 14. Remembered names never make a claim miss its preferred set. Once it leaves them, that's the next set that it considers.
 15. A claim never insists on one set while an alternative that it skipped is still untried.
-16. Whatever is in the saved file, an app that follows README.md's example starts.
+16. Whatever is in the saved file, an app that follows README.md's example starts, and never takes back names that it saved for other preferred names.
 
 ## Other rules
 - Names are the same if they differ only in case, surrounding whitespace or the encoding of an accent.

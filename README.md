@@ -72,24 +72,33 @@ That slowed wait is the longer of `slowdown` and `deferral + max_jitter + probe_
 
 ## Keeping names after a restart
 
-Save the names of each `gained` event, and give the latest back as `remembered`, along with the same preferred names as ever:
+Save the names of each `gained` event, and give the latest back as `remembered`. A claim tries those whatever it prefers, so save the preferred names too, and don't give anything back once they've changed:
 
 ```stet
 import io
-import json
+import json { Json }
 import local/nameclaim { ClaimId, Device, Output, numbered }
 
-// Call this at start-up. If the file is missing or unreadable, nothing is remembered.
+const preferred: List<Text> = ["Kitchen", "Kitchen Speaker"]
+
+data Saved is Json { preferred: List<Text>, gained: List<Text> }
+
+// Returns no names if the file is missing or unreadable, or is for other preferred names.
+fn saved_names() -> List<Text> {
+  saved = json.decode<Saved>(io.read("kitchen.json")) catch _ { return [] }
+  if saved.preferred == preferred { saved.gained } else { [] }
+}
+
+// Call this at start-up.
 fn claim_kitchen(edit device: Device, now: MonotonicTime) -> ClaimId {
-  remembered = json.decode<List<Text>>(io.read("kitchen.json")) catch _ { [] }
-  device.claim(["Kitchen", "Kitchen Speaker"], numbered, now, remembered)
+  device.claim(preferred, numbered, now, remembered: saved_names())
 }
 
 // Call this with each Output, after you've sent its broadcasts.
 fn save_names(output: Output, kitchen: ClaimId) {
   for event in output.events {
     if event.claim_id == kitchen and event.change is :gained {
-      io.save("kitchen.json", json.encode(event.names))
+      io.save("kitchen.json", json.encode(Saved { preferred, gained: event.names }))
     }
   }
 }
@@ -180,7 +189,7 @@ Each call's claims are in nameclaim.stet, in words that rules.stet defines, and 
 - That `rename` is never called with anything but a preferred name, and that a claim that's past its remembered names takes the same steps, at the same times, as one without them. Also that 50 simulated devices get their old names back within a second.
 - The order of `entries` and that it lists nothing twice, what `holder_of` returns, which entry a full directory drops, and the message that `roll_call` returns. test/full_directory.stet times `hear` with a full directory.
 - That a weaker device really gets the free name of a partly taken set that one claim insists on. That's simulated with three devices that share a timing.
-- The example of saving names. test/saving_names.py builds it from this page, and restarts it with good and damaged files.
+- The example of saving names. test/saving_names.py builds it from this page, and restarts it with good and damaged files, and with other preferred names.
 - That the jitter is really spread out. Only its limits are proved.
 - Which spellings count as one name, the bytes on the wire, and that other packets are refused.
 

@@ -76,7 +76,8 @@ pub fn Device.new(take id: DeviceId, take rng: random.Rng, timing: Timing = Timi
 //
 // To keep the same names after a restart, pass the last that were gained as remembered, and they're
 // tried before the preferred ones. They're ignored unless there's one for each preferred name, and
-// also if they're just the preferred names, or give one name to two that differ.
+// also if they're just the preferred names, or give one name to two that differ. Leave them out if
+// the preferred names have changed since, or the old names will be gained again.
 pub fn Device.claim(
   edit self,
   preferred: [Text],
