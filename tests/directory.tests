@@ -28,7 +28,7 @@ test "a message only removes its own sender's entries, and a rejoin removes them
   var device = new_device()
   for sender in ["b", "a"] { overhear(edit device, sender, :announcement, ["Hall"]) }
   expect listed(device, 0s) == ["a has Hall", "b has Hall"]
-  expect device.holder_of("Hall", at(0s)) == "b"
+  expect device.holder_of("Hall", at(0s)) == "a"
   overhear(edit device, "c", :goodbye, ["Hall"])
   expect listed(device, 0s) == ["a has Hall", "b has Hall"]
   overhear(edit device, "b", :goodbye, ["hall"])
@@ -70,7 +70,31 @@ test "first names sort as ids do, by their spelling" {
     == ["B has shed+4", "a has Room 10+7", "a has Room 2+6", "a has attic+5"]
 }
 
-test "when the last holder's entry expires, the one before it is the holder" {
+test "the holder is the listed one that announced the name last" {
+  var device = new_device()
+  overhear(edit device, "z", :announcement, ["Kitchen"])
+  overhear(edit device, "a", :announcement, ["kitchen"], 5s)
+  expect listed(device, 5s) == ["a has kitchen", "z has Kitchen"]
+  expect device.holder_of("Kitchen", at(5s)) == "a"
+  overhear(edit device, "a", :announcement, ["kitchen"], 6s)
+  overhear(edit device, "z", :announcement, ["Kitchen"], 6s)
+  expect device.holder_of("Kitchen", at(6s)) == "z"
+  overhear(edit device, "a", :announcement, ["Hall"], 7s)
+  expect device.holder_of("Kitchen", at(7s)) == "z"
+  overhear(edit device, "z", :goodbye, ["Kitchen"], 8s)
+  expect device.holder_of("Kitchen", at(each(8s, 95_999ms))) == "a"
+  expect device.holder_of("Kitchen", at(96s)) is none
+}
+
+test "the last announcement is the last that was passed in, even if its time was earlier" {
+  var device = new_device()
+  overhear(edit device, "z", :announcement, ["Kitchen"], 5s)
+  overhear(edit device, "a", :announcement, ["Kitchen"], 1s)
+  expect device.holder_of("Kitchen", at(5s)) == "a"
+  expect device.holder_of("Kitchen", at(91s)) == "z"
+}
+
+test "a holder is found by any spelling of its name, after another's entry has expired" {
   var device = new_device()
   overhear(edit device, "b", :announcement, ["Café"])
   overhear(edit device, "a", :announcement, ["Café"], 1s)
