@@ -115,6 +115,8 @@ pub fn Directory.entries(self, now: MonotonicTime) -> List<Entry> {
 
 // Of the devices that are listed with a name's key, returns the one whose id sorts last.
 pub fn Directory.holder_of(self, key: Text, now: MonotonicTime) -> DeviceId? {
+  claim rules.is_last_heard(result, @listings, key, now)
+
   var holder: DeviceId? = none
   for device, serial in try @index.get(key) {
     is_later = if holder is some(best) { device > best } else { true }

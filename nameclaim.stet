@@ -361,6 +361,14 @@ pub fn Device.entries(self, now: MonotonicTime) -> List<Entry> {
 
 // This device if it holds the name, or else the listed holder whose id sorts last, if there is one.
 pub fn Device.holder_of(self, name: Str, now: MonotonicTime) -> DeviceId? {
+  spec wanted = unicode.name_key(name)
+
+  claim if @bids.any(bid => bid.phase is :holding(_) and rules.has_key(bid.set.names, wanted)) {
+    result == @id
+  } else {
+    rules.is_last_heard(result, @directory.listings, wanted, now)
+  }
+
   key = unicode.name_key(name)
   if @bids.any(bid => bid.is_held() and bid.set.keys.has(key)) { return @id }
 

@@ -289,8 +289,8 @@ pub spec fn is_fresh(
     and listing.expires == now + timing.max_announce_interval * 3
 }
 
-// An announcement withdraws what it overlaps and adds its own set. Only a full directory drops
-// anything else.
+// An announcement withdraws what it overlaps and adds its own set, with a later serial number than
+// any before. Only a full directory drops anything else.
 pub spec fn has_recorded(
   before: Map<Int, Listing>,
   after: Map<Int, Listing>,
@@ -299,7 +299,10 @@ pub spec fn has_recorded(
   timing: Timing,
   now: MonotonicTime,
 ) -> Bool {
-  is_added = any _, listing in after { is_fresh(listing, sender, names, timing, now) }
+  is_added = any serial, listing in after {
+    is_fresh(listing, sender, names, timing, now) and every earlier, _ in before { earlier < serial }
+  }
+
   has_nothing_else = every serial, listing in after {
     is_fresh(listing, sender, names, timing, now)
       or (identical(before.get(serial), listing) and not is_withdrawn(listing, sender, names))
@@ -328,6 +331,29 @@ pub spec fn lists_the_live(
   has_only_live and every _, listing in listings {
     now >= listing.expires or any entry in entries { is_entry_for(entry, listing) }
   }
+}
+
+pub spec fn has_key(names: [Text], key: Text) -> Bool {
+  any name in names { unicode.name_key(name) == key }
+}
+
+// Whether this is the device of the last live listing with a name, or none if there's no such one.
+pub spec fn is_last_heard(
+  holder: DeviceId?,
+  listings: Map<Int, Listing>,
+  key: Text,
+  now: MonotonicTime,
+) -> Bool {
+  device = holder else return every _, listing in listings { not vouches_for(listing, key, now) }
+  any last, listing in listings {
+    listing.device == device and vouches_for(listing, key, now) and every serial, other in listings {
+      serial <= last or not vouches_for(other, key, now)
+    }
+  }
+}
+
+spec fn vouches_for(listing: Listing, key: Text, now: MonotonicTime) -> Bool {
+  now < listing.expires and has_key(listing.set.names, key)
 }
 
 // Ticking

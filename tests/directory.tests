@@ -183,10 +183,9 @@ test "the directory agrees with a plain list" (steps: Steps) {
     }
 
     for later in [now, now + 30s, now + 60s] {
-      live = model
-        .filter(((_, _, heard)) => later - heard < 90s)
-        .sorted_by(((id, set, _)) => (id[..], set[0][..]))
-      expect listed(device, later) == live.map(((id, set, _)) => "{id} has {set.join("+")}")
+      live = model.filter(((_, _, heard)) => later - heard < 90s)
+      sorted = live.sorted_by(((id, set, _)) => (id[..], set[0][..]))
+      expect listed(device, later) == sorted.map(((id, set, _)) => "{id} has {set.join("+")}")
       for name in spellings {
         holders = live.filter(((_, set, _)) => has_name(set, name)).map(((id, _, _)) => id)
         expect device.holder_of(name, at(later)) == holders.last()
