@@ -58,7 +58,7 @@ This finds that Kitchen is taken, skips "Kitchen (2)" without a probe, and gains
 | `rejoin(now)` | Loses every name and probes for it again, and empties the directory. Call it after a sleep, or a change of network. |
 | `roll_call()` | Asks the other devices to announce soon. Call it at start-up and after `rejoin`, since a device never sends one by itself. |
 | `entries(now)` | Lists the directory. Each `Entry` has another `device` and one whole set of its `names`, spelled as announced. They're sorted by id and then by first name, both by their bytes. |
-| `holder_of(name, now)` | Returns this device's id if it holds the name, or else that of the listed holder whose id sorts last, or else none. |
+| `holder_of(name, now)` | Returns this device's id if it holds the name, or else that of the listed holder whose announcement of that name was passed to `hear` last, or else none. |
 
 `hear`, `tick`, `release`, `rejoin` and `roll_call` return an `Output` of broadcasts and events. Use a set from its `gained` event until it's `lost` or `released`. After a loss, the claim goes on trying.
 
@@ -130,7 +130,8 @@ The directory is only what this device has overheard, so don't take it for permi
 - **It can list a set that's no longer held,** until the entry expires. That follows a lost goodbye, a holder that crashed or went out of range, or an announcement that arrived after its goodbye. A claim may then skip a free alternative, and keep a later one.
 - **It can miss a neighbor that announces less often.** One whose announcements are over three of this device's `max_announce_interval` apart drops out between them. Give every device the same timing.
 - **It can miss any held set until its next announcement.** That follows a start-up, a rejoin, a merge, lost announcements or a lost roll call, or an old probe or goodbye that arrived late. With over 10,000 sets on the channel, some are always missing.
-- **It can list two holders of a name,** after a merge or if one entry is stale. `holder_of` picks the one that would win, which may be the stale one.
+- **It can list two holders of a name,** after a merge or if one entry is stale. `holder_of` picks the one that it heard last. After a merge, that may be the one that's about to lose the name, and other devices may pick differently.
+- **`holder_of` can name a device that has gone,** until its entry expires. A device can't know who has gone, so that happens if no new holder has been heard yet, if the old holder's announcement arrived after the new one's, or if the new holder has since let the name go.
 
 ## What it needs from you
 
@@ -171,6 +172,7 @@ These hold for calls made in any order, and with any `Timing`.
 - **Slowing down.** Every set that gives way to an announcement is counted as a conflict, held or not, and nothing but time clears the count. While a device is slowed, each new round of probes keeps the whole slowed wait. Probes that were already scheduled go on, and so do answers.
 - **Time for a rival.** The slowed wait is long enough for a rival with the same timing to defer, send all its probes and gain its set. That supposes that the rival hears the probe at once, ticks on time, hears no other objection, and isn't held back by a slowdown of its own.
 - **The directory.** `entries` lists a set only if another device announced just those names, that announcement hasn't expired, and there's been no withdrawal or rejoin since. An announced set stays listed until one of those happens, unless an announcement arrives while 10,000 entries are stored, counting expired ones. No more than that are ever stored.
+- **Who holds a name.** `holder_of` returns this device if it holds the name, or else the listed holder whose announcement of it was heard last. It returns none just when there's neither.
 - **Skipping.** The directory never skips the preferred set, and a claim never gives up on its word alone. A claim only gives up where `rename` returns none or ten sets in a row are unusable. By then each earlier attempt has been chosen for probing, was unusable, or had a name in use on the device. A claim that has skipped goes back if the next usable alternative repeats the last set that it came to.
 - **Remembered names.** They're the first set that a claim picks, spelled as given, and the preferred set is the next, whatever the directory lists. Only a name in use on the device takes the claim past either. They're ignored just when there are too few or too many, they match the preferred names, or they're unusable.
 - **Roll calls.** Hearing one changes only when held sets are next announced, and never puts that off. However many arrive, a held set's routine announcements are at least `announce_interval` apart.
@@ -187,7 +189,7 @@ Each call's claims are in nameclaim.stet, in words that rules.stet defines, and 
 - That a whole network settles on unique names after splits, merges and lost, repeated or delayed messages. Also that nobody has to give a name back on a channel that only delays messages, by less than half a `probe_interval`. Both are simulated, and haven't been run over real sockets.
 - That a claim picks the first usable alternative that the device isn't using, without waiting for the unusable ones, and which set it then skips to. Also that it does go back or give up as soon as there are no more or ten in a row are unusable, and which names `gave_up` lists. Also that it goes back for nothing but those and a repeat, and doesn't wait to if it meets the repeat while passing over the device's own names.
 - That `rename` is never called with anything but a preferred name, and that a claim that's past its remembered names takes the same steps, at the same times, as one without them. Also that 50 simulated devices get their old names back within a second.
-- The order of `entries` and that it lists nothing twice, what `holder_of` returns, which entry a full directory drops, and the message that `roll_call` returns. test/full_directory.stet times `hear` with a full directory.
+- The order of `entries` and that it lists nothing twice, which entry a full directory drops, and the message that `roll_call` returns. test/full_directory.stet times `hear` with a full directory.
 - That a weaker device really gets the free name of a partly taken set that one claim insists on. That's simulated with three devices that share a timing.
 - The example of saving names. test/saving_names.py builds it from this page, and restarts it with good and damaged files, and with other preferred names.
 - That the jitter is really spread out. Only its limits are proved.

@@ -113,17 +113,28 @@ pub fn Directory.entries(self, now: MonotonicTime) -> List<Entry> {
   entries
 }
 
-// Of the devices that are listed with a name's key, returns the one whose id sorts last.
+// Of the devices that are listed with a name's key, returns the one that announced it last.
 pub fn Directory.holder_of(self, key: Text, now: MonotonicTime) -> DeviceId? {
   claim rules.is_last_heard(result, @listings, key, now)
 
-  var holder: DeviceId? = none
-  for device, serial in try @index.get(key) {
-    is_later = if holder is some(best) { device > best } else { true }
-    if is_later and @listings[serial].is_live(now) { holder = device }
+  holders = try @index.get(key)
+  var last: Int? = none
+  for _, serial in holders {
+    invariant if last is some(best) {
+      @listings.get(best) is some(listing) and listing.is_live(now) and listing.set.keys.has(key)
+    }
+
+    invariant every each, listing in @listings {
+      if listing.is_live(now) and listing.set.keys.has(key) and not _rest.has(listing.device) {
+        last is some(best) and each <= best
+      }
+    }
+
+    is_later = if last is some(best) { serial > best } else { true }
+    if is_later and @listings[serial].is_live(now) { last = serial }
   }
 
-  holder
+  @listings[try last].device
 }
 
 pub fn Directory.lists_any(self, set: NameSet, now: MonotonicTime) -> Bool {

@@ -359,7 +359,8 @@ pub fn Device.entries(self, now: MonotonicTime) -> List<Entry> {
   @directory.entries(now)
 }
 
-// This device if it holds the name, or else the listed holder whose id sorts last, if there is one.
+// This device if it holds the name, or else the listed holder whose announcement of it was passed
+// to hear last, if there is one.
 pub fn Device.holder_of(self, name: Str, now: MonotonicTime) -> DeviceId? {
   spec wanted = unicode.name_key(name)
 

@@ -300,7 +300,8 @@ pub spec fn has_recorded(
   now: MonotonicTime,
 ) -> Bool {
   is_added = any serial, listing in after {
-    is_fresh(listing, sender, names, timing, now) and every earlier, _ in before { earlier < serial }
+    is_fresh(listing, sender, names, timing, now)
+      and every earlier, _ in before { earlier < serial }
   }
 
   has_nothing_else = every serial, listing in after {
@@ -346,9 +347,9 @@ pub spec fn is_last_heard(
 ) -> Bool {
   device = holder else return every _, listing in listings { not vouches_for(listing, key, now) }
   any last, listing in listings {
-    listing.device == device and vouches_for(listing, key, now) and every serial, other in listings {
-      serial <= last or not vouches_for(other, key, now)
-    }
+    listing.device == device
+      and vouches_for(listing, key, now)
+      and every serial, other in listings { serial <= last or not vouches_for(other, key, now) }
   }
 }
 
