@@ -19,7 +19,7 @@ type Node {
 }
 
 fn share_a_name(a: [Text], b: [Text]) -> Bool {
-  a.any(one => b.any(other => one.equals_no_case_ascii(other)))
+  a.any(one => b.any(other => one.trim().equals_no_case_ascii(other.trim())))
 }
 
 fn Node.next_tick(self) -> MonotonicTime? { @device.next_tick().map(due => due + @lateness) }
@@ -272,6 +272,17 @@ test "a crowd that's switched on together takes the numbers in turn, and wastes 
 
   network.run_for(120s)
   expect network.names().sorted() == kitchens(count) and network.losses == 0
+}
+
+test "a stray space doesn't get a device a name that looks like another's" {
+  var network = Network { rng: random.new(each(0..10)), delay_ms: 6 }
+  for _ in 0..3 { network.add_device(0) }
+  for index, name in ["Kitchen", "Kitchen", "Kitchen "] {
+    network.claim(index, [name])
+    network.run_for(10s)
+  }
+
+  expect network.names() == kitchens(3) and network.losses == 0
 }
 
 test "two quiet networks that merge unnoticed rename one holder of each name" {
