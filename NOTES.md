@@ -20,6 +20,7 @@ None.
 14. Remembered names never make a claim miss its preferred set. Once it leaves them, that's the next set that it considers.
 15. A claim never insists on one set while an alternative that it skipped is still untried.
 16. Whatever is in the saved file, an app that follows README.md's example starts, and never takes back names that it saved for other preferred names.
+17. Two names that are the same are still the same when both are given the same number.
 
 ## Other rules
 - Names are the same if they differ only in case, surrounding whitespace or the encoding of an accent.

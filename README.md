@@ -62,7 +62,7 @@ This finds that Kitchen is taken, skips "Kitchen (2)" without a probe, and gains
 
 `hear`, `tick`, `release`, `rejoin` and `roll_call` return an `Output` of broadcasts and events. Use a set from its `gained` event until it's `lost` or `released`. After a loss, the claim goes on trying.
 
-`rename(name, attempt)` is your way to derive an alternative from a preferred name, with attempts numbered from 2. `numbered` gives "Kitchen (2)". If yours returns none, the claim ends with a `gave_up` event, once it has tried any alternatives that it skipped (see below). A crowd that counts through the same numbers settles about one device to a round, so for hundreds of identical devices, put something of each one's own in its alternatives.
+`rename(name, attempt)` is your way to derive an alternative from a preferred name, with attempts numbered from 2. `numbered` gives "Kitchen (2)", and drops any whitespace from both ends of the name first. What yours returns is used just as it's spelled, so have it do the same, with `unicode.trim`. If it returns none, the claim ends with a `gave_up` event, once it has tried any alternatives that it skipped (see below). A crowd that counts through the same numbers settles about one device to a round, so for hundreds of identical devices, put something of each one's own in its alternatives.
 
 An alternative is unusable if two of its names are the same, though the preferred names in those places weren't, as can happen when `rename` cuts names short. It's passed over at once, with no probe, wait or conflict. The tenth in a row ends the claim as none does, and `gave_up` lists the last usable set. A preferred set may repeat a name, such as "Kitchen" and "kitchen", and its alternatives may repeat it in the same places.
 
@@ -193,6 +193,6 @@ Each call's claims are in nameclaim.stet, in words that rules.stet defines, and 
 - That a weaker device really gets the free name of a partly taken set that one claim insists on. That's simulated with three devices that share a timing.
 - The example of saving names. test/saving_names.py builds it from this page, and restarts it with good and damaged files, and with other preferred names.
 - That the jitter is really spread out. Only its limits are proved.
-- Which spellings count as one name, the bytes on the wire, and that other packets are refused.
+- Which spellings count as one name, that `numbered` keeps them one name, the bytes on the wire, and that other packets are refused.
 
 An empty set, an empty id and a `Timing` that makes no sense are checked at run time, and panic.

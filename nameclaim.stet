@@ -31,8 +31,9 @@ pub type Output = outputs.Output
 pub type Rename = alternatives.Rename
 pub type Timing = timings.Timing
 
-// The usual way to rename: "Kitchen (2)", "Kitchen (3)" and so on.
-pub fn numbered(name: Str, attempt: Int) -> Text? { "{name} ({attempt})" }
+// The usual way to rename: "Kitchen (2)", "Kitchen (3)" and so on. Whitespace around the name is
+// dropped, since comparing names only ignores it at the ends.
+pub fn numbered(name: Str, attempt: Int) -> Text? { "{unicode.trim(name)} ({attempt})" }
 
 pub type Device {
   pub readonly id: DeviceId,

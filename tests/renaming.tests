@@ -64,6 +64,17 @@ test "a name with stray whitespace is used as it's spelled, but numbered without
   }
 }
 
+fn with_spaces(name: Str, attempt: Int) -> Text? { " {name} {attempt} " }
+
+test "remembered names and the caller's own alternatives keep their whitespace" {
+  var device = new_device()
+  _ = device.claim(["Kitchen "], with_spaces, at(0s), remembered: [" Den "])
+  for name in [" Den ", "Kitchen ", " Kitchen  2 "] {
+    expect run_until(edit device, 0s) == ["0 probe {name}"]
+    _ = device.hear(message("z", :announcement, [name]), at(0s))
+  }
+}
+
 expect numbered("Living  Room", 2) == "Living  Room (2)"
 
 fn numbered_key(name: Str, attempt: Int) -> Text? {
