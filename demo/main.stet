@@ -3,10 +3,11 @@
 
 import nameclaim { ClaimId, Device, Message, Output }
 import random
+import unicode
 
 // Each speaker has a name for people and a host name, which take their number in different ways.
 fn rename(name: Str, attempt: Int) -> Text? {
-  host = name.strip_suffix(".local") else return nameclaim.numbered(name, attempt)
+  host = unicode.trim(name).strip_suffix(".local") else return nameclaim.numbered(name, attempt)
   "{host}-{attempt}.local"
 }
 

@@ -17,3 +17,5 @@ test "three speakers end up with three names" {
     "30.00s  cedar released Kitchen and kitchen.local",
   ]
 }
+
+expect rename(each("kitchen.local ", " kitchen.local"), 2) == "kitchen-2.local"
