@@ -156,7 +156,7 @@ A claim insists if its `rename` keeps offering the same names. If one of them is
 
 A claim that insists also keeps its free names from the other claims on its own device, which look for alternatives.
 
-A claim can't know what `rename` will offer later, so it only notices one set that's offered twice in a row. It never goes back if `rename` goes round several sets, or keeps one name of a set while it changes another. If those sets are all taken, it gets no name and no event, even if one that it skipped before them is free. So have `rename` return none when it has no new names to offer.
+A claim can't know what `rename` will offer later, so it only notices one set that's offered twice in a row. It never goes back if `rename` goes round several sets forever, or keeps one name of a set while it goes on changing another. If those sets are all taken, it gets no name and no event, even if one that it skipped before them is free. So have `rename` return none when it has no new names to offer.
 
 ## What's proved
 
@@ -187,7 +187,7 @@ Each call's claims are in nameclaim.stet, in words that rules.stet defines, and 
 ## What's only tested
 
 - That a whole network settles on unique names after splits, merges and lost, repeated or delayed messages. Also that nobody has to give a name back on a channel that only delays messages, by less than half a `probe_interval`. Both are simulated, and haven't been run over real sockets.
-- That a claim picks the first usable alternative that the device isn't using, without waiting for the unusable ones, and which set it then skips to. Also that it does go back or give up as soon as there are no more or ten in a row are unusable, and which names `gave_up` lists. Also that it goes back for nothing but those and a repeat, and doesn't wait to if it meets the repeat while passing over the device's own names.
+- That a claim picks the first usable alternative that the device isn't using, without waiting for the unusable ones, and which set it then skips to. Also that it does go back or give up as soon as there are no more or ten in a row are unusable, and which names `gave_up` lists. Also that a repeat is its only other reason to go back, and that it goes back in the same tick even if the repeated set is one that the device is using.
 - That `rename` is never called with anything but a preferred name, and that a claim that's past its remembered names takes the same steps, at the same times, as one without them. Also that 50 simulated devices get their old names back within a second.
 - The order of `entries` and that it lists nothing twice, which entry a full directory drops, and the message that `roll_call` returns. test/full_directory.stet times `hear` with a full directory.
 - That a weaker device really gets the free name of a partly taken set that one claim insists on. That's simulated with three devices that share a timing.
