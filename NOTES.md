@@ -10,35 +10,30 @@ None.
 4. I get all the names of a set or none of them, and they go together too. An event tells me each time that they come or go.
 5. A newcomer's probe never takes a name that my device holds, and is always answered.
 6. After two networks merge, each name ends up with one holder.
-7. A device that keeps meeting conflicts slows down, and doesn't flood the channel.
+7. A device that keeps meeting conflicts slows down, and doesn't flood the channel. Its wait is always long enough for an unslowed rival with the same timing to defer and finish a round of probes.
 8. Names that differ in my preferred set differ in every set that my device probes for or gains. Remembered names that would break this are ignored.
-9. A slowed device's wait is always long enough for an unslowed rival with the same timing to defer and finish a round of probes.
+9. Two names that are the same are still the same when both are given the same number.
 10. The directory lists only whole sets that another device announced, and never one that has expired or that I've since heard it withdraw.
 11. A claim never gives up on the directory's word alone.
 12. However many roll calls arrive, a held set's routine announcements are at least `announce_interval` apart.
 13. My `rename` is only ever given a preferred name.
-14. Remembered names never make a claim miss its preferred set. Once it leaves them, that's the next set that it considers.
-15. A claim never insists on one set while an alternative that it skipped is still untried.
+14. A claim's own remembered names never make it miss its preferred set. Once it leaves them, that's the next set that it considers.
+15. A claim never insists on a set that it's offered twice in a row while an alternative that it skipped is still untried.
 16. Whatever is in the saved file, an app that follows README.md's example starts, and never takes back names that it saved for other preferred names.
-17. Two names that are the same are still the same when both are given the same number.
 
 ## Other rules
 - Names are the same if they differ only in case, surrounding whitespace or the encoding of an accent.
 - A conflict over one name renames every name in its set, so that they go on matching.
 - A renamed or remembered set keeps its names, even if the preferred ones become free.
-- A probe that loses the comparison doesn't contest a claim.
-- A device that loses to a probe waits a second and tries the same names again. Only a holder's announcement makes it rename, and only that counts toward a slowdown.
-- A device that has sent its last probe repeats it in answer to each weaker probe, even during a slowdown. That doesn't delay its own claim.
-- Each set that gives way to an announcement counts as one conflict, whether it was held or only probed for.
-- A slowdown covers all of a device's claims, but not its defending or its announcements. Rejoining or releasing doesn't end it. It ends when a slowed device's wait and then `quiet_period` have passed without a conflict, which is 15 s by default.
-- During a slowdown each claim waits by itself, so by default 200 disputed claims send 200 probes every 5 s.
-- If two claims on one device want a name, the one that's already after it keeps it, and the other takes an alternative. If different attempts offer the same name, the search may pause for `slowdown` at a time, even where a slowed device's wait is longer.
-- A device broadcasts a goodbye whenever it stops holding a set. Other devices drop that set from their directories, and their claims carry on as they were.
-- Releasing a claim that holds nothing gives no broadcast and no event.
-- An alternative that repeats the preferred names is still an alternative, so the directory can skip it.
-- A claim that goes back to a skipped alternative picks it in the same tick. Its first probe still waits for jitter and any slowdown, and it still passes over names that the device is using.
-- A claim first picks its set at the next tick, in the order that the claims were made. Its remembered names aren't reserved until then, so an earlier claim may take one.
+- A weaker probe doesn't contest or delay a claim. A claim that has sent its last probe repeats it in answer to each one.
+- A claim that loses to a probe waits for `deferral` and tries the same names again, which isn't a conflict. Only a holder's announcement makes it rename, and each set that gives way to one is one conflict, whether it was held or only probed for.
+- A slowdown delays the new rounds of probes of all a device's claims, but not its answers or announcements. Each claim waits by itself, so by default 200 disputed claims send 200 probes every 5 s. The slowdown only ends when a slowed device's wait and then `quiet_period` have passed without a conflict, which is 15 s by default.
+- Claims pick their sets at the next tick, in the order that they were made, and remembered names aren't reserved until then. If two claims on one device want a name, the one that's already after it keeps it, and the other moves on.
+- If different attempts offer the same name that the device is using, a claim may pause its search for `slowdown` at a time.
 - A claim that has left its remembered names, or found one in use on the device, doesn't return to them before it gives up.
+- The directory can skip an alternative that repeats the preferred names.
+- A device broadcasts a goodbye whenever it stops holding a set. Hearing one changes only the directory.
+- Releasing a claim that holds nothing gives no broadcast and no event.
 - Each held set draws its own jitter for each roll call.
 - A set that's lost and gained again is announced on gaining, however recently it was announced before the loss.
 - Expired entries don't count toward the directory's 10,000. Of the others, the one "heard first" is the one that was passed to `hear` first.
