@@ -12,6 +12,8 @@ pub fn message(sender: Str, kind: Kind, names: [Text]) -> Message {
   Message { sender, kind, names }
 }
 
+pub fn no_alternatives(_name: Str, _attempt: Int) -> Text? { none }
+
 // Returns a line for each broadcast, and then one for each event.
 pub fn lines(output: Output) -> List<Text> {
   output.broadcasts.map(sent => "{sent.kind} {sent.names.join("+")}")

@@ -1,7 +1,7 @@
 // A device that releases its names, or moves to another network.
 
-import nameclaim { numbered }
-import ./helpers { at, lines, message, new_device, run_until }
+import nameclaim { Timing, numbered }
+import ./helpers { at, exact, gain_from, lines, message, new_device, run_until }
 
 test "a released set is given up whole and once, and isn't defended" {
   var device = new_device()
@@ -40,6 +40,15 @@ test "a device that rejoins probes again for the names that it had" {
   expect run_until(edit device, 5749ms) == [5000, 5250, 5500].map(ms => "{ms} probe Kitchen (2)")
   expect device.held_names(kitchen) is none
   expect run_until(edit device, 5750ms).last() == "5750 gained Kitchen (2)"
+}
+
+test "a set that's gained again is announced at once, however recent its last announcement" {
+  var device = new_device(Timing { ..exact, announce_interval: 10s })
+  _ = device.claim(["Kitchen"], numbered, at(0s))
+  expect run_until(edit device, 800ms) == gain_from(0, "Kitchen")
+  _ = device.rejoin(at(800ms))
+  expect run_until(edit device, 11_550ms)
+    == gain_from(800, "Kitchen") + ["11550 announcement Kitchen"]
 }
 
 test "a device that rejoins gives way to a holder that it would have beaten" {

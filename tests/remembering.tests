@@ -1,7 +1,7 @@
 // A claim that's given the names it had before a restart. Its device's id is "m".
 
 import nameclaim { Device, Timing, numbered }
-import ./helpers { at, exact, gain_from, lines, message, new_device, run_until }
+import ./helpers { at, exact, gain_from, lines, message, new_device, no_alternatives, run_until }
 
 // Returns a device that claimed "Kitchen" at 0.
 fn remembering(names: [Text], timing: Timing = exact) -> Device {
@@ -49,6 +49,18 @@ test "an alternative that repeats the remembered name is tried once that's free"
 
   _ = device.hear(message("z", :goodbye, ["Kitchen (2)"]), at(0s))
   expect run_until(edit device, 750ms) == gain_from(0, "Kitchen (2)")
+}
+
+test "a claim gives up without returning to its remembered name, though that's free again" {
+  var device = new_device()
+  _ = device.claim(["Kitchen"], no_alternatives, at(0s), remembered: ["Den"])
+  expect run_until(edit device, 100ms) == ["0 probe Den"]
+  hear_taken(edit device, "Den", 100ms)
+  expect run_until(edit device, 150ms) == ["100 probe Kitchen"]
+  _ = device.hear(message("z", :goodbye, ["Den"]), at(150ms))
+  expect run_until(edit device, 200ms) == []
+  hear_taken(edit device, "Kitchen", 200ms)
+  expect run_until(edit device, 60s) == ["200 gave_up Kitchen"]
 }
 
 test "the directory skips neither the remembered set nor the preferred one" {
@@ -128,6 +140,15 @@ test "of two claims that remember one name, the second takes its preferred name"
   expect run_until(edit device, 750ms).filter(line => line.contains("gained"))
     == ["750 gained Kitchen (7)", "750 gained Kitchen"]
   expect device.held_names(first) == ["Kitchen (7)"] and device.held_names(second) == ["Kitchen"]
+}
+
+test "an earlier claim's remembered name can cost a later claim its preferred one" {
+  var device = new_device()
+  first = device.claim(["Kitchen"], numbered, at(0s), remembered: ["Den"])
+  second = device.claim(["Den"], numbered, at(0s))
+  expect run_until(edit device, 750ms).filter(line => line.contains("gained"))
+    == ["750 gained Den", "750 gained Den (2)"]
+  expect device.held_names(first) == ["Den"] and device.held_names(second) == ["Den (2)"]
 }
 
 test "a remembered name that the device is using doesn't make the search pause" {

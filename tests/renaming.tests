@@ -2,7 +2,7 @@
 
 import nameclaim { ClaimId, numbered }
 import unicode
-import ./helpers { at, gain_from, lines, message, new_device, run_until }
+import ./helpers { at, gain_from, lines, message, new_device, no_alternatives, run_until }
 
 test "one taken name renames the whole set, even at the last moment" {
   var device = new_device()
@@ -73,6 +73,16 @@ test "remembered names and the caller's own alternatives keep their whitespace" 
     expect run_until(edit device, 0s) == ["0 probe {name}"]
     _ = device.hear(message("z", :announcement, [name]), at(0s))
   }
+}
+
+test "an inner space tells two names apart" {
+  var device = new_device()
+  _ = device.claim(["Living Room"], numbered, at(0s))
+  first_probe = run_until(edit device, 100ms)
+  _ = device.hear(message("z", :announcement, ["Living  Room"]), at(100ms))
+  expect first_probe + run_until(edit device, 1s) == gain_from(0, "Living Room")
+  expect device.holder_of("living room", at(1s)) == "m"
+  expect device.holder_of("Living  Room", at(1s)) == "z"
 }
 
 expect numbered("Living  Room", 2) == "Living  Room (2)"
@@ -150,6 +160,15 @@ test "claims on one device never share a name, and the first one made gets it" {
   for i in 1..20 {
     expect device.held_names(speakers[i]) == ["Speaker ({i + 1})"]
   }
+}
+
+test "a claim gives up on a name that another of the device's claims is only probing for" {
+  var device = new_device()
+  _ = device.claim(["A", "B"], numbered, at(0s))
+  _ = device.claim(["A"], no_alternatives, at(0s))
+  expect run_until(edit device, 100ms) == ["0 probe A+B", "0 gave_up A"]
+  _ = device.hear(message("z", :announcement, ["B"]), at(100ms))
+  expect run_until(edit device, 850ms) == gain_from(100, "A (2)+B (2)")
 }
 
 test "a larger set is renamed in order" {

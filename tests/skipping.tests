@@ -53,6 +53,18 @@ test "a claim looks through 1,000 attempts after the one that it picked" {
   expect run_until(edit device, 100ms) == ["100 probe Kitchen ({probed})"]
 }
 
+fn numbered_from_third(name: Str, attempt: Int) -> Text? {
+  if attempt == 2 { name } else { numbered(name, attempt) }
+}
+
+test "an alternative that repeats the preferred name can be skipped" {
+  var device = new_device()
+  _ = device.claim(["Kitchen"], numbered_from_third, at(0s))
+  expect run_until(edit device, 100ms) == ["0 probe Kitchen"]
+  _ = device.hear(message("z", :announcement, ["Kitchen"]), at(100ms))
+  expect run_until(edit device, 850ms) == gain_from(100, "Kitchen (3)")
+}
+
 fn spare_from_third(name: Str, attempt: Int, last: Int) -> Text? {
   if 3 <= attempt <= last { "Spare" } else { numbered(name, attempt) }
 }
@@ -171,6 +183,23 @@ test "a claim goes back at once if its rename repeats a name that the device is 
   skip_and_lose(edit device, counting_to(_, _, 4))
   expect run_until(edit device, 950ms).filter(line => line.contains("gained"))
     == ["750 gained Kitchen (4)", "950 gained Kitchen (2)"]
+}
+
+// Numbers a name 2, 3, 4, 3, 4 and so on.
+fn going_round(name: Str, attempt: Int) -> Text? {
+  numbered(name, if attempt == 2 { 2 } else { 4 - attempt % 2 })
+}
+
+test "a claim doesn't go back if its rename goes round several sets" {
+  var device = new_device()
+  _ = device.claim(["Kitchen"], going_round, at(0s))
+  _ = device.hear(message("z", :announcement, ["Kitchen (2)"]), at(0s))
+  for (start, name) in [(0ms, "Kitchen"), (100ms, "Kitchen (3)"), (200ms, "Kitchen (4)")] {
+    expect run_until(edit device, start + 100ms) == ["{start.ms()} probe {name}"]
+    _ = device.hear(message("z", :announcement, [name]), at(start + 100ms))
+  }
+
+  expect run_until(edit device, 1050ms) == gain_from(300, "Kitchen (3)")
 }
 
 // An offer has a room for "Left" and one for "Right", so it's unusable if they're the same.

@@ -1,6 +1,6 @@
 // A device whose every name is disputed.
 
-import nameclaim { Device, Timing, numbered }
+import nameclaim { Device, Kind, Timing, numbered }
 import random
 import ./helpers { at, exact, lines, message, new_device, run_until }
 
@@ -89,6 +89,21 @@ test "conflicts that cost a held name count toward a slowdown" {
     expect run_until(edit device, 1s * next_probe)
       == ["{next_probe}000 probe Kitchen ({second + 1})"]
   }
+}
+
+test "one announcement is a conflict for each set that it takes, and a probe is none" {
+  (conflict_limit, kind, start, suffix) = each(
+    (2, Kind.announcement, 5100ms, " (2)"),
+    (3, Kind.announcement, 100ms, " (2)"),
+    (2, Kind.probe, 1100ms, ""),
+  )
+
+  var device = new_device(Timing { ..exact, conflict_limit })
+  for name in ["Hall", "Shed"] { _ = device.claim([name], numbered, at(0s)) }
+  _ = run_until(edit device, 100ms)
+  _ = device.hear(message("z", kind, ["Hall", "Shed"]), at(100ms))
+  expect run_until(edit device, start)
+    == ["Hall", "Shed"].map(name => "{start.ms()} probe {name}{suffix}")
 }
 
 test "rejoining doesn't get a held set or a waiting one past a slowdown" {
