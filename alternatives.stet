@@ -5,7 +5,7 @@ import ./directory { Directory }
 import ./name_set { NameSet }
 import ./rules
 
-// A claim gives up when this many alternatives in a row are unusable.
+// The alternatives have run out when this many in a row are unusable.
 const unusable_limit = 10
 
 // How many attempts a claim looks through for a set that isn't in the directory.
@@ -126,21 +126,29 @@ pub proof fn Alternatives.the_repeat_comes_next(
   self,
   after: Alternatives,
   last: [Text],
-  next: [Text],
+  next: NameSet?,
 ) {
-  require @is_about_to_repeat(last) and rules.keeps_apart(@preferred, last)
+  require rules.keeps_apart(@preferred, last)
   require after.preferred == @preferred and identical(after.rename, @rename)
-  require after.offers(next) and rules.keeps_apart(@preferred, next)
-  require after.attempt > @attempt >= 1
+  require if next is some(set) {
+    after.offers(set.names) and rules.keeps_apart(@preferred, set.names)
+  }
+
+  require after.attempt > @attempt
   require every skipped in @attempt + 1..after.attempt { after.is_unusable(skipped) }
 
-  claim rules.are_the_same(next, last)
+  claim if @attempt >= 1 and @is_about_to_repeat(last) and next is some(set) {
+    rules.are_the_same(set.names, last)
+  }
 
-  prove not @is_unusable(after.attempt)
-  prove @gives(after.attempt, last)
+  if @attempt >= 1 and @is_about_to_repeat(last) and next is not none {
+    prove not @is_unusable(after.attempt)
+    prove @gives(after.attempt, last)
+  }
 }
 
-// Returns the next set that doesn't give two things one name, or none if the claim should give up.
+// Returns the next set that doesn't give two things one name, or none if they've run out. The claim
+// then goes back to any that it skipped, or else gives up.
 pub fn Alternatives.next_usable(edit self) -> NameSet? {
   claim @preferred == old @preferred and identical(@rename, old @rename)
 
@@ -214,13 +222,13 @@ pub fn Alternatives.look_ahead(
   none
 }
 
-// Makes the first alternative that was skipped the next one. Returns false if none was skipped, or
-// if it has gone back before.
-pub fn Alternatives.go_back(edit self) -> Bool {
-  :since(first) = @skipping else return false
+pub fn Alternatives.can_go_back(self) -> Bool { @skipping is :since(_) }
+
+// Makes the first alternative that was skipped the next one.
+pub fn Alternatives.go_back(edit self) {
+  :since(first) = @skipping else return
   @attempt = first - 1
   @skipping = :gone_back
-  true
 }
 
 // Returns any remembered names first, and then the preferred ones. After that every name is

@@ -63,55 +63,28 @@ pub fn Bid.choose(
   edit pacer: Pacer,
   now: MonotonicTime,
 ) -> Action? {
-  claim every key in old in_use { in_use.has(key) }
-  claim if @is_active() and not (old self).is_active() {
-    every key in @set.keys { in_use.has(key) and not (old in_use).has(key) }
-  }
+  spec is_due = rules.needs_names(old self, now)
 
   claim rules.has_chosen(old self, self, old pacer, now)
-
-  // It picks the remembered set first and the preferred one next, whatever the directory lists.
-  // Only a name in use on the device takes it past either.
-  spec start = old @alternatives
-  spec picks_remembered = start.attempt < 0 and not start.is_ruled_out(0, old in_use)
-  spec picks_preferred =
-    start.attempt < 1 and not picks_remembered and not start.is_ruled_out(1, old in_use)
-
-  claim if rules.needs_names(old self, now) and picks_remembered {
-    @phase is :probing(0) and start.remembered == @set.names and @alternatives.attempt == 0
+  claim rules.has_reserved(old self, self, old in_use, in_use)
+  claim if is_due {
+    rules.has_started_in_order(old self, self, old in_use, is_picked: @phase is :probing(0))
   }
 
-  claim if rules.needs_names(old self, now) and picks_preferred {
-    @phase is :probing(0) and start.preferred == @set.names and @alternatives.attempt == 1
-  }
-
-  // The directory can put an attempt off, but never rules one out, and a bid only gives up when
-  // nothing is still put off.
-  claim every attempt in (old @alternatives).reached() + 1..@alternatives.reached() + 1 {
-    @alternatives.is_ruled_out(attempt, old in_use)
-      or (attempt == @alternatives.attempt and @phase is :probing(0) | :exhausted)
-  }
-
-  // Nor does it insist on a set while anything is still put off.
-  spec would_insist = start.skipping is :since(_) and start.is_about_to_repeat(old @set.names)
-
-  claim if rules.needs_names(old self, now) and would_insist {
-    @alternatives.skipping is :gone_back
-  }
-
+  // The directory can put an attempt off, but not for good.
+  claim rules.has_missed_nothing(
+    old self,
+    self,
+    old in_use,
+    is_settled: @phase is :probing(0) | :exhausted,
+  )
+  claim if is_due and rules.would_insist(old self) { @alternatives.skipping is :gone_back }
+  claim if result == :give_up { rules.has_nothing_left(self) }
   claim (result == :give_up) == (@phase is :exhausted and old @phase is not :exhausted)
-  claim if result == :give_up {
-    @alternatives.reached() == @alternatives.attempt and @alternatives.has_run_out()
-  }
 
   if not @needs_names(now) { return none }
 
-  // An entry may be stale, so what was skipped is tried before the claim gives up or insists.
-  var search = @search(in_use)
-  prove if start.attempt < 1 < @alternatives.attempt { @alternatives.is_ruled_out(1, in_use) }
-  if search is :ran_out and @alternatives.go_back() { search = @search(in_use) }
-
-  match search {
+  match @search(in_use) {
     :picked => {
       if directory.lists_any(@set, now)
           and @alternatives.look_ahead(in_use, directory, now) is some(unlisted) {
@@ -134,62 +107,67 @@ pub fn Bid.choose(
   }
 }
 
+// A search pauses if it only meets names that are in use, and runs out if no sets are left.
 type Search = picked | paused | ran_out
 
-// Moves the bid's set on to the next usable one with no name in use. While there are skipped
-// alternatives to go back to, a rename that repeats itself counts as having run out.
+// Moves the bid's set on to the next usable one with no name in use.
 fn Bid.search(edit self, in_use: Set<Text>) -> Search {
   proved require @phase is :choosing
 
-  spec start = old @alternatives.attempt
-  spec has_skipped = old @alternatives.skipping is :since(_)
-  spec would_insist = has_skipped and (old @alternatives).is_about_to_repeat(old @set.names)
-
-  claim @id == old @id and @phase is :choosing
-  claim @alternatives.preferred == old @alternatives.preferred
-  claim identical(@alternatives.remembered, old @alternatives.remembered)
-  claim identical(@alternatives.rename, old @alternatives.rename)
-  claim @alternatives.skipping == old @alternatives.skipping and @alternatives.attempt > start
-  claim every passed in start + 1..@alternatives.attempt {
-    @alternatives.is_ruled_out(passed, in_use)
+  claim rules.has_moved_on(old self, self) and @phase is :choosing
+  claim rules.has_started_in_order(old self, self, in_use, is_picked: result is :picked)
+  claim rules.has_missed_nothing(old self, self, in_use, is_settled: result is not :paused)
+  claim if rules.would_insist(old self) { @alternatives.skipping is :gone_back }
+  claim if result is :ran_out { rules.has_nothing_left(self) }
+  claim if result is :picked {
+    @alternatives.offers(@set.names) and every key in @set.keys { not in_use.has(key) }
   }
-
-  // It always gets as far as the preferred set, unless it picks the remembered one.
-  claim if @alternatives.attempt < 1 {
-    result is :picked and not (old @alternatives).is_ruled_out(0, in_use)
-  }
-
-  claim match result {
-    :picked => @alternatives.offers(@set.names) and every key in @set.keys { not in_use.has(key) }
-    :paused => @alternatives.is_ruled_out(@alternatives.attempt, in_use)
-    :ran_out => @alternatives.attempt > 1 and (has_skipped or @alternatives.has_run_out())
-  }
-
-  claim if would_insist { result is :ran_out }
 
   // A rename function may offer the same name forever, so the search stops after a while, and
   // resumes later. It has enough tries to get past every name in use, if no name is offered twice.
   // An alternative may well repeat the remembered names, so those get a try of their own.
   tries = in_use.size + if @alternatives.is_remembered_next() { 2 } else { 1 }
-  for done in 0..tries {
-    invariant every passed in start + 1..@alternatives.attempt + 1 {
-      @alternatives.is_ruled_out(passed, in_use)
+  var tried = 0
+  while tried < tries {
+    decreases (if @alternatives.can_go_back() { 1 } else { 0 }, tries - tried)
+    invariant rules.is_searching(old self, self, in_use, tried)
+
+    match @advance() {
+      :moved_on if not in_use.has_any(@set.keys) => return :picked
+      :moved_on => tried += 1
+      :went_back => tried = 0
+      :ran_out => return :ran_out
     }
-
-    invariant if would_insist { done == 0 and identical(self, old self) }
-
-    next = @alternatives.next_usable() else return :ran_out
-    prove if would_insist { rules.are_the_same(next.names, @set.names) } by {
-      (old @alternatives).the_repeat_comes_next(@alternatives, @set.names, next.names)
-    }
-
-    if @alternatives.skipping is :since(_) and next.is_same_as(@set) { return :ran_out }
-    @set = next
-    if not in_use.has_any(@set.keys) { return :picked }
   }
 
   :paused
 }
+
+type Advance = moved_on | went_back | ran_out
+
+// Moves the bid's set on to the next usable one. The directory may be out of date, so if there's
+// none, or it's a repeat, the bid first goes back to anything that it skipped.
+fn Bid.advance(edit self) -> Advance {
+  proved require @phase is :choosing
+
+  claim if rules.would_insist(old self) { result is :went_back }
+
+  next = @alternatives.next_usable()
+  proof {
+    (old @alternatives).the_repeat_comes_next(@alternatives, @set.names, next)
+  }
+
+  if @alternatives.can_go_back() and not @is_new(next) {
+    @alternatives.go_back()
+    return :went_back
+  }
+
+  @set = next else return :ran_out
+  :moved_on
+}
+
+// Whether there's a next set, and it isn't a repeat of the last.
+fn Bid.is_new(self, next: NameSet?) -> Bool { next is some(set) and not set.is_same_as(@set) }
 
 // Takes at most one step, and counts the next wait from now. So a caller that oversleeps can't cut
 // short the time that rivals have to object.

@@ -4,6 +4,7 @@
 part proofs/rules
 
 import unicode
+import ./alternatives { Alternatives }
 import ./bid { Bid, ClaimId, Routine }
 import ./directory { Entry, Listing }
 import ./messages { DeviceId, Kind, Message }
@@ -53,13 +54,17 @@ pub spec fn event_for(bid: Bid, change: Change) -> Event {
   Event { claim_id: bid.id, change, names: bid.set.names }
 }
 
-// Whether two bids are for the same claim, and the second has got further through its alternatives,
-// or has made its one return to those that it skipped.
-pub spec fn has_moved_on(before: Bid, after: Bid) -> Bool {
+pub spec fn is_same_claim(before: Bid, after: Bid) -> Bool {
   after.id == before.id
     and after.alternatives.preferred == before.alternatives.preferred
     and after.alternatives.remembered == before.alternatives.remembered
     and identical(after.alternatives.rename, before.alternatives.rename)
+}
+
+// Whether two bids are for the same claim, and the second has got further through its alternatives,
+// or has made its one return to those that it skipped.
+pub spec fn has_moved_on(before: Bid, after: Bid) -> Bool {
+  is_same_claim(before, after)
     and match (before.alternatives.skipping, after.alternatives.skipping) {
       (:since(first), :gone_back) => after.alternatives.attempt >= first
       (:gone_back, :not_yet | :since(_)) => false
@@ -99,6 +104,66 @@ pub spec fn is_in_use(bid: Bid, in_use: Set<Text>) -> Bool {
   } else {
     true
   }
+}
+
+// Choosing names
+
+// Whether in_use has kept its keys, and gained those of any set that the bid picked, all as new
+// ones.
+pub spec fn has_reserved(
+  before: Bid,
+  after: Bid,
+  was_in_use: Set<Text>,
+  in_use: Set<Text>,
+) -> Bool {
+  has_picked = is_active(after) and not is_active(before)
+  (every key in was_in_use { in_use.has(key) })
+    and (not has_picked
+      or every key in after.set.keys { in_use.has(key) and not was_in_use.has(key) })
+}
+
+// A bid picks the remembered set first and the preferred one next, whatever the directory lists.
+// Only a name in use on the device takes it past either.
+pub spec fn has_started_in_order(
+  before: Bid,
+  after: Bid,
+  in_use: Set<Text>,
+  is_picked: Bool,
+) -> Bool {
+  start = before.alternatives
+  if start.attempt < 0 and not start.is_ruled_out(0, in_use) {
+    return is_picked and start.remembered == after.set.names and after.alternatives.attempt == 0
+  }
+
+  if start.attempt < 1 and not start.is_ruled_out(1, in_use) {
+    return is_picked and start.preferred == after.set.names and after.alternatives.attempt == 1
+  }
+
+  true
+}
+
+// Whether each attempt that the bid has left for good was ruled out by the device itself. That
+// includes the latest, unless the bid has settled on it, by picking it or by giving up there.
+pub spec fn has_missed_nothing(
+  before: Bid,
+  after: Bid,
+  in_use: Set<Text>,
+  is_settled: Bool,
+) -> Bool {
+  every attempt in before.alternatives.reached() + 1..after.alternatives.reached() + 1 {
+    after.alternatives.is_ruled_out(attempt, in_use)
+      or (attempt == after.alternatives.attempt and is_settled)
+  }
+}
+
+// Whether a bid is about to be offered its set again, with a skipped alternative still untried.
+pub spec fn would_insist(bid: Bid) -> Bool {
+  bid.alternatives.skipping is :since(_) and bid.alternatives.is_about_to_repeat(bid.set.names)
+}
+
+// Whether a bid has no more alternatives, and no skipped one to go back to.
+pub spec fn has_nothing_left(bid: Bid) -> Bool {
+  bid.alternatives.skipping is not :since(_) and bid.alternatives.has_run_out()
 }
 
 // Slowing down

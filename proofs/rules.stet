@@ -1,4 +1,4 @@
-// Lemmas for the proof of Device.choose_names.
+// Lemmas and invariants for the proofs about choosing names.
 
 part of rules
 
@@ -28,4 +28,24 @@ pub proof fn a_choice_keeps_names_apart(before: [Bid], after: [Bid], at: Int, in
     or every key in after[at].set.keys { not in_use.has(key) }
 
   claim names_differ(after)
+}
+
+// Whether a bid is partway through a search, and has found this many sets in use since it began or
+// went back.
+pub spec fn is_searching(before: Bid, bid: Bid, in_use: Set<Text>, tried: Int) -> Bool {
+  start = before.alternatives
+  current = bid.alternatives
+  is_on_course = if start.skipping is :since(first) and current.skipping is :gone_back {
+    current.attempt + 1 >= first
+  } else {
+    current.skipping == start.skipping
+      and if tried == 0 { identical(bid, before) } else { not would_insist(before) }
+  }
+
+  is_past_latest = has_moved_on(before, bid) and current.is_ruled_out(current.attempt, in_use)
+  is_same_claim(before, bid)
+    and is_on_course
+    and has_missed_nothing(before, bid, in_use, is_settled: false)
+    and (tried == 0 or (tried > 0 and is_past_latest))
+    and (start.attempt >= 1 or current.attempt >= start.attempt + tried)
 }
