@@ -5,6 +5,8 @@ import ./directory { Directory }
 import ./name_set { NameSet }
 import ./rules
 
+// Claims repeat these limits as bare numbers, so that they don't follow a slip here (rules.stet).
+
 // The alternatives have run out when this many in a row are unusable.
 const unusable_limit = 10
 
@@ -57,96 +59,6 @@ fn is_worth_trying(preferred: [Text], remembered: [Text]) -> Bool {
 
 pub fn Alternatives.is_remembered_next(self) -> Bool { @attempt < 0 }
 
-// Whether these are the names of the latest attempt, each in its place.
-pub spec fn Alternatives.offers(self, names: [Text]) -> Bool {
-  if @attempt == 0 { return @remembered == names }
-  if @attempt == 1 { return names == @preferred }
-
-  @attempt > 1
-    and names.size == @preferred.size
-    and every i, name in @preferred { @rename(name, @attempt) == names[i] }
-}
-
-// Whether an attempt gives one name for two preferred names that differ.
-spec fn Alternatives.is_unusable(self, attempt: Int) -> Bool {
-  1 < attempt <= Int.max_value() and any one in @preferred {
-    any other in @preferred {
-      unicode.name_key(one) != unicode.name_key(other)
-        and @rename(one, attempt) is some(first)
-        and @rename(other, attempt) is some(second)
-        and unicode.name_key(first) == unicode.name_key(second)
-    }
-  }
-}
-
-// The last attempt that the claim has got to without the directory's help.
-pub spec fn Alternatives.reached(self) -> Int {
-  if @skipping is :since(first) { first - 1 } else { @attempt }
-}
-
-// Whether the device can tell by itself that an attempt is no good.
-pub spec fn Alternatives.is_ruled_out(self, attempt: Int, in_use: Set<Text>) -> Bool {
-  if attempt == 0 {
-    return @remembered is some(names) and any name in names { in_use.has(unicode.name_key(name)) }
-  }
-
-  if attempt == 1 {
-    return any name in @preferred { in_use.has(unicode.name_key(name)) }
-  }
-
-  if @is_unusable(attempt) { return true }
-
-  1 < attempt <= Int.max_value() and any name in @preferred {
-    @rename(name, attempt) is some(renamed) and in_use.has(unicode.name_key(renamed))
-  }
-}
-
-// Whether the latest attempt has no names, or is the tenth unusable one in a row.
-pub spec fn Alternatives.has_run_out(self) -> Bool {
-  (@attempt > 1 and any name in @preferred { @rename(name, @attempt) is none })
-    or every attempt in @attempt - 9..@attempt + 1 { @is_unusable(attempt) }
-}
-
-// Whether the next usable attempt gives the same names as these, place by place.
-pub spec fn Alternatives.is_about_to_repeat(self, names: [Text]) -> Bool {
-  any next in @attempt + 1..@attempt + 11 {
-    @gives(next, names) and every between in @attempt + 1..next { @is_unusable(between) }
-  }
-}
-
-spec fn Alternatives.gives(self, attempt: Int, names: [Text]) -> Bool {
-  1 < attempt <= Int.max_value() and names.size == @preferred.size and every i, name in @preferred {
-    @rename(name, attempt) is some(renamed)
-      and unicode.name_key(renamed) == unicode.name_key(names[i])
-  }
-}
-
-// A repeat of a usable set is usable too, so it's where a search for the next usable one stops.
-pub proof fn Alternatives.the_repeat_comes_next(
-  self,
-  after: Alternatives,
-  last: [Text],
-  next: NameSet?,
-) {
-  require rules.keeps_apart(@preferred, last)
-  require after.preferred == @preferred and identical(after.rename, @rename)
-  require if next is some(set) {
-    after.offers(set.names) and rules.keeps_apart(@preferred, set.names)
-  }
-
-  require after.attempt > @attempt
-  require every skipped in @attempt + 1..after.attempt { after.is_unusable(skipped) }
-
-  claim if @attempt >= 1 and @is_about_to_repeat(last) and next is some(set) {
-    rules.are_the_same(set.names, last)
-  }
-
-  if @attempt >= 1 and @is_about_to_repeat(last) and next is not none {
-    prove not @is_unusable(after.attempt)
-    prove @gives(after.attempt, last)
-  }
-}
-
 // Returns the next set that doesn't give two things one name, or none if they've run out. The claim
 // then goes back to any that it skipped, or else gives up.
 pub fn Alternatives.next_usable(edit self) -> NameSet? {
@@ -155,11 +67,11 @@ pub fn Alternatives.next_usable(edit self) -> NameSet? {
   // Only unusable attempts are passed over, and only the tenth of them or the caller's function
   // ends the search.
   claim old @attempt < @attempt <= old @attempt + 10
-  claim every skipped in old @attempt + 1..@attempt { @is_unusable(skipped) }
+  claim every skipped in old @attempt + 1..@attempt { rules.is_unusable(self, skipped) }
   claim if result is some(set) {
-    @offers(set.names) and rules.keeps_apart(@preferred, set.names)
+    rules.offers(self, set.names) and rules.keeps_apart(@preferred, set.names)
   } else {
-    (@attempt == old @attempt + 10 and @is_unusable(@attempt))
+    (@attempt == old @attempt + 10 and rules.is_unusable(self, @attempt))
       or (@attempt > 1 and any name in @preferred { @rename(name, @attempt) is none })
   }
 
@@ -183,7 +95,7 @@ pub fn Alternatives.look_ahead(
 ) -> NameSet? {
   claim @preferred == old @preferred and identical(@rename, old @rename)
   claim if result is some(set) {
-    @offers(set.names)
+    rules.offers(self, set.names)
       and rules.keeps_apart(@preferred, set.names)
       and every key in set.keys { not in_use.has(key) }
   } else {
@@ -238,7 +150,7 @@ fn Alternatives.next(edit self) -> List<Text>? {
   // search.
   claim @attempt == old @attempt + 1
   claim if result is some(names) {
-    @offers(names)
+    rules.offers(self, names)
   } else {
     @attempt > 1 and any name in @preferred { @rename(name, @attempt) is none }
   }

@@ -37,7 +37,7 @@ pub type Bid {
   claim if @phase is :probing(sent) { sent >= 0 }
 
   // It only probes for or holds names that the caller offered.
-  claim if @phase is :probing(_) | :holding(_) { @alternatives.offers(@set.names) }
+  claim if @phase is :probing(_) | :holding(_) { rules.offers(@alternatives, @set.names) }
 
   // Two things never get one name. That holds in every phase, since any of them may be reported.
   claim rules.keeps_apart(@alternatives.preferred, @set.names)
@@ -120,7 +120,7 @@ fn Bid.search(edit self, in_use: Set<Text>) -> Search {
   claim if rules.would_insist(old self) { @alternatives.skipping is :gone_back }
   claim if result is :ran_out { rules.has_nothing_left(self) }
   claim if result is :picked {
-    @alternatives.offers(@set.names) and every key in @set.keys { not in_use.has(key) }
+    rules.offers(@alternatives, @set.names) and every key in @set.keys { not in_use.has(key) }
   }
 
   // A rename function may offer the same name forever, so the search stops after a while, and
@@ -153,10 +153,7 @@ fn Bid.advance(edit self) -> Advance {
   claim if rules.would_insist(old self) { result is :went_back }
 
   next = @alternatives.next_usable()
-  proof {
-    (old @alternatives).the_repeat_comes_next(@alternatives, @set.names, next)
-  }
-
+  proof rules.the_repeat_comes_next(old @alternatives, @alternatives, @set.names, next)
   if @alternatives.can_go_back() and not @is_new(next) {
     @alternatives.go_back()
     return :went_back

@@ -1,5 +1,10 @@
-// The words that Device's claims are written in. They read fields and call none of the package's
+// The words that the package's claims are written in. They read fields and call none of its
 // code, so that a slip in that code can't change what's claimed of it.
+//
+// For the same reason, claims here and beside the code give each limit as a bare number, and never
+// by the code's constant. 10 is the unusable sets in a row that end the alternatives, with 9 and 11
+// as the ends of ranges of ten. 1000 is how far a claim looks ahead, and 10_000 the directory's
+// size. Changing a limit means changing both.
 
 part proofs/rules
 
@@ -8,6 +13,7 @@ import ./alternatives { Alternatives }
 import ./bid { Bid, ClaimId, Routine }
 import ./directory { Entry, Listing }
 import ./messages { DeviceId, Kind, Message }
+import ./name_set { NameSet }
 import ./output { Change, Event }
 import ./pacer { Pacer }
 import ./timing { Timing }
@@ -106,6 +112,76 @@ pub spec fn is_in_use(bid: Bid, in_use: Set<Text>) -> Bool {
   }
 }
 
+// A claim's alternatives
+
+// Whether these are the names of the latest attempt, each in its place.
+pub spec fn offers(sets: Alternatives, names: [Text]) -> Bool {
+  if sets.attempt == 0 { return sets.remembered == names }
+  if sets.attempt == 1 { return names == sets.preferred }
+
+  sets.attempt > 1
+    and names.size == sets.preferred.size
+    and every i, name in sets.preferred { sets.rename(name, sets.attempt) == names[i] }
+}
+
+// Whether an attempt gives one name for two preferred names that differ.
+pub spec fn is_unusable(sets: Alternatives, attempt: Int) -> Bool {
+  1 < attempt <= Int.max_value() and any one in sets.preferred {
+    any other in sets.preferred {
+      unicode.name_key(one) != unicode.name_key(other)
+        and sets.rename(one, attempt) is some(first)
+        and sets.rename(other, attempt) is some(second)
+        and unicode.name_key(first) == unicode.name_key(second)
+    }
+  }
+}
+
+// The last attempt that the claim has got to without the directory's help.
+pub spec fn reached(sets: Alternatives) -> Int {
+  if sets.skipping is :since(first) { first - 1 } else { sets.attempt }
+}
+
+// Whether the device can tell by itself that an attempt is no good.
+pub spec fn is_ruled_out(sets: Alternatives, attempt: Int, in_use: Set<Text>) -> Bool {
+  if attempt == 0 {
+    return sets.remembered is some(names)
+      and any name in names { in_use.has(unicode.name_key(name)) }
+  }
+
+  if attempt == 1 {
+    return any name in sets.preferred { in_use.has(unicode.name_key(name)) }
+  }
+
+  if is_unusable(sets, attempt) { return true }
+
+  1 < attempt <= Int.max_value() and any name in sets.preferred {
+    sets.rename(name, attempt) is some(renamed) and in_use.has(unicode.name_key(renamed))
+  }
+}
+
+// Whether the latest attempt has no names, or is the tenth unusable one in a row.
+pub spec fn has_run_out(sets: Alternatives) -> Bool {
+  (sets.attempt > 1 and any name in sets.preferred { sets.rename(name, sets.attempt) is none })
+    or every attempt in sets.attempt - 9..sets.attempt + 1 { is_unusable(sets, attempt) }
+}
+
+// Whether the next usable attempt gives the same names as these, place by place.
+pub spec fn is_about_to_repeat(sets: Alternatives, names: [Text]) -> Bool {
+  any next in sets.attempt + 1..sets.attempt + 11 {
+    gives(sets, next, names)
+      and every between in sets.attempt + 1..next { is_unusable(sets, between) }
+  }
+}
+
+spec fn gives(sets: Alternatives, attempt: Int, names: [Text]) -> Bool {
+  1 < attempt <= Int.max_value()
+    and names.size == sets.preferred.size
+    and every i, name in sets.preferred {
+      sets.rename(name, attempt) is some(renamed)
+        and unicode.name_key(renamed) == unicode.name_key(names[i])
+    }
+}
+
 // Choosing names
 
 // Whether in_use has kept its keys, and gained those of any set that the bid picked, all as new
@@ -131,11 +207,11 @@ pub spec fn has_started_in_order(
   is_picked: Bool,
 ) -> Bool {
   start = before.alternatives
-  if start.attempt < 0 and not start.is_ruled_out(0, in_use) {
+  if start.attempt < 0 and not is_ruled_out(start, 0, in_use) {
     return is_picked and start.remembered == after.set.names and after.alternatives.attempt == 0
   }
 
-  if start.attempt < 1 and not start.is_ruled_out(1, in_use) {
+  if start.attempt < 1 and not is_ruled_out(start, 1, in_use) {
     return is_picked and start.preferred == after.set.names and after.alternatives.attempt == 1
   }
 
@@ -150,20 +226,20 @@ pub spec fn has_missed_nothing(
   in_use: Set<Text>,
   is_settled: Bool,
 ) -> Bool {
-  every attempt in before.alternatives.reached() + 1..after.alternatives.reached() + 1 {
-    after.alternatives.is_ruled_out(attempt, in_use)
+  every attempt in reached(before.alternatives) + 1..reached(after.alternatives) + 1 {
+    is_ruled_out(after.alternatives, attempt, in_use)
       or (attempt == after.alternatives.attempt and is_settled)
   }
 }
 
 // Whether a bid is about to be offered its set again, with a skipped alternative still untried.
 pub spec fn would_insist(bid: Bid) -> Bool {
-  bid.alternatives.skipping is :since(_) and bid.alternatives.is_about_to_repeat(bid.set.names)
+  bid.alternatives.skipping is :since(_) and is_about_to_repeat(bid.alternatives, bid.set.names)
 }
 
 // Whether a bid has no more alternatives, and no skipped one to go back to.
 pub spec fn has_nothing_left(bid: Bid) -> Bool {
-  bid.alternatives.skipping is not :since(_) and bid.alternatives.has_run_out()
+  bid.alternatives.skipping is not :since(_) and has_run_out(bid.alternatives)
 }
 
 // Slowing down
