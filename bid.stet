@@ -154,7 +154,7 @@ fn Bid.advance(edit self) -> Advance {
 
   next = @alternatives.next_usable()
   proof rules.the_repeat_comes_next(old @alternatives, @alternatives, @set.names, next)
-  if @alternatives.can_go_back() and not @is_new(next) {
+  if @alternatives.can_go_back() and not @is_new_set(next) {
     @alternatives.go_back()
     return :went_back
   }
@@ -164,7 +164,7 @@ fn Bid.advance(edit self) -> Advance {
 }
 
 // Whether there's a next set, and it isn't a repeat of the last.
-fn Bid.is_new(self, next: NameSet?) -> Bool { next is some(set) and not set.is_same_as(@set) }
+fn Bid.is_new_set(self, next: NameSet?) -> Bool { next is some(set) and not set.is_same_as(@set) }
 
 // Takes at most one step, and counts the next wait from now. So a caller that oversleeps can't cut
 // short the time that rivals have to object.

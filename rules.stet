@@ -72,9 +72,9 @@ pub spec fn is_same_claim(before: Bid, after: Bid) -> Bool {
 pub spec fn has_moved_on(before: Bid, after: Bid) -> Bool {
   is_same_claim(before, after)
     and match (before.alternatives.skipping, after.alternatives.skipping) {
-      (:since(first), :gone_back) => after.alternatives.attempt >= first
+      (:since(first), :gone_back) => latest_attempt(after.alternatives) >= first
       (:gone_back, :not_yet | :since(_)) => false
-      else => after.alternatives.attempt > before.alternatives.attempt
+      else => is_further(after.alternatives, before.alternatives)
     }
 }
 
@@ -114,14 +114,40 @@ pub spec fn is_in_use(bid: Bid, in_use: Set<Text>) -> Bool {
 
 // A claim's alternatives
 
-// Whether these are the names of the latest attempt, each in its place.
-pub spec fn offers(sets: Alternatives, names: [Text]) -> Bool {
-  if sets.attempt == 0 { return sets.remembered == names }
-  if sets.attempt == 1 { return names == sets.preferred }
+// The number of the latest alternative, or the one before the first if there's been none.
+pub spec fn latest_attempt(sets: Alternatives) -> Int {
+  if sets.position is :renamed(attempt) { attempt } else { 1 }
+}
 
-  sets.attempt > 1
+pub spec fn is_further(after: Alternatives, before: Alternatives) -> Bool {
+  match after.position {
+    :not_started => false
+    :remembered => before.position is :not_started
+    :preferred => before.position is :not_started | :remembered
+    :renamed(attempt) => attempt > latest_attempt(before)
+  }
+}
+
+// Whether these are the names of the latest set, each in its place.
+pub spec fn offers(sets: Alternatives, names: [Text]) -> Bool {
+  match sets.position {
+    :not_started => false
+    :remembered => sets.remembered == names
+    :preferred => sets.preferred == names
+    :renamed(attempt) => renames_to(sets, attempt, names)
+  }
+}
+
+// Whether an attempt gives just these names, spelled this way.
+pub spec fn renames_to(sets: Alternatives, attempt: Int, names: [Text]) -> Bool {
+  1 < attempt <= Int.max_value()
     and names.size == sets.preferred.size
-    and every i, name in sets.preferred { sets.rename(name, sets.attempt) == names[i] }
+    and every i, name in sets.preferred { sets.rename(name, attempt) == names[i] }
+}
+
+pub spec fn has_no_names(sets: Alternatives, attempt: Int) -> Bool {
+  1 < attempt <= Int.max_value()
+    and any name in sets.preferred { sets.rename(name, attempt) is none }
 }
 
 // Whether an attempt gives one name for two preferred names that differ.
@@ -137,21 +163,12 @@ pub spec fn is_unusable(sets: Alternatives, attempt: Int) -> Bool {
 }
 
 // The last attempt that the claim has got to without the directory's help.
-pub spec fn reached(sets: Alternatives) -> Int {
-  if sets.skipping is :since(first) { first - 1 } else { sets.attempt }
+spec fn reached(sets: Alternatives) -> Int {
+  if sets.skipping is :since(first) { first - 1 } else { latest_attempt(sets) }
 }
 
 // Whether the device can tell by itself that an attempt is no good.
-pub spec fn is_ruled_out(sets: Alternatives, attempt: Int, in_use: Set<Text>) -> Bool {
-  if attempt == 0 {
-    return sets.remembered is some(names)
-      and any name in names { in_use.has(unicode.name_key(name)) }
-  }
-
-  if attempt == 1 {
-    return any name in sets.preferred { in_use.has(unicode.name_key(name)) }
-  }
-
+spec fn is_ruled_out(sets: Alternatives, attempt: Int, in_use: Set<Text>) -> Bool {
   if is_unusable(sets, attempt) { return true }
 
   1 < attempt <= Int.max_value() and any name in sets.preferred {
@@ -160,19 +177,38 @@ pub spec fn is_ruled_out(sets: Alternatives, attempt: Int, in_use: Set<Text>) ->
 }
 
 // Whether the latest attempt has no names, or is the tenth unusable one in a row.
-pub spec fn has_run_out(sets: Alternatives) -> Bool {
-  (sets.attempt > 1 and any name in sets.preferred { sets.rename(name, sets.attempt) is none })
-    or every attempt in sets.attempt - 9..sets.attempt + 1 { is_unusable(sets, attempt) }
+spec fn has_run_out(sets: Alternatives) -> Bool {
+  latest = latest_attempt(sets)
+  has_no_names(sets, latest)
+    or every attempt in latest - 9..latest + 1 { is_unusable(sets, attempt) }
+}
+
+// On the way to the next set, only unusable attempts are passed over, and only the tenth of them or
+// the caller's function ends the search.
+pub spec fn has_taken_next(before: Alternatives, after: Alternatives, next: NameSet?) -> Bool {
+  start = latest_attempt(before)
+  end = latest_attempt(after)
+  has_reason_to_stop = if next is some(set) {
+    offers(after, set.names) and keeps_apart(after.preferred, set.names)
+  } else {
+    (end == start + 10 and is_unusable(after, end)) or has_no_names(after, end)
+  }
+
+  is_further(after, before)
+    and end <= start + 10
+    and has_reason_to_stop
+    and every passed in start + 1..end { is_unusable(after, passed) }
 }
 
 // Whether the next usable attempt gives the same names as these, place by place.
-pub spec fn is_about_to_repeat(sets: Alternatives, names: [Text]) -> Bool {
-  any next in sets.attempt + 1..sets.attempt + 11 {
-    gives(sets, next, names)
-      and every between in sets.attempt + 1..next { is_unusable(sets, between) }
+spec fn is_about_to_repeat(sets: Alternatives, names: [Text]) -> Bool {
+  latest = latest_attempt(sets)
+  any next in latest + 1..latest + 11 {
+    gives(sets, next, names) and every between in latest + 1..next { is_unusable(sets, between) }
   }
 }
 
+// Whether an attempt gives these names, however they're spelled.
 spec fn gives(sets: Alternatives, attempt: Int, names: [Text]) -> Bool {
   1 < attempt <= Int.max_value()
     and names.size == sets.preferred.size
@@ -207,18 +243,25 @@ pub spec fn has_started_in_order(
   is_picked: Bool,
 ) -> Bool {
   start = before.alternatives
-  if start.attempt < 0 and not is_ruled_out(start, 0, in_use) {
-    return is_picked and start.remembered == after.set.names and after.alternatives.attempt == 0
+  end = after.alternatives.position
+  if start.position is :not_started
+      and start.remembered is some(names)
+      and are_free(names, in_use) {
+    return is_picked and after.set.names == names and end is :remembered
   }
 
-  if start.attempt < 1 and not is_ruled_out(start, 1, in_use) {
-    return is_picked and start.preferred == after.set.names and after.alternatives.attempt == 1
+  if start.position is :not_started | :remembered and are_free(start.preferred, in_use) {
+    return is_picked and after.set.names == start.preferred and end is :preferred
   }
 
   true
 }
 
-// Whether each attempt that the bid has left for good was ruled out by the device itself. That
+spec fn are_free(names: [Text], in_use: Set<Text>) -> Bool {
+  every name in names { not in_use.has(unicode.name_key(name)) }
+}
+
+// Whether each alternative that the bid has left for good was ruled out by the device itself. That
 // includes the latest, unless the bid has settled on it, by picking it or by giving up there.
 pub spec fn has_missed_nothing(
   before: Bid,
@@ -228,7 +271,7 @@ pub spec fn has_missed_nothing(
 ) -> Bool {
   every attempt in reached(before.alternatives) + 1..reached(after.alternatives) + 1 {
     is_ruled_out(after.alternatives, attempt, in_use)
-      or (attempt == after.alternatives.attempt and is_settled)
+      or (attempt == latest_attempt(after.alternatives) and is_settled)
   }
 }
 
@@ -300,15 +343,16 @@ pub spec fn is_new(
   remembered: [Text],
   now: MonotonicTime,
 ) -> Bool {
-  is_at_start = if is_worth_trying(preferred, remembered) {
-    bid.alternatives.remembered == remembered and bid.alternatives.attempt == -1
+  has_remembered = if is_worth_trying(preferred, remembered) {
+    bid.alternatives.remembered == remembered
   } else {
-    bid.alternatives.remembered is none and bid.alternatives.attempt == 0
+    bid.alternatives.remembered is none
   }
 
   bid.id == id
     and bid.alternatives.preferred == preferred
-    and is_at_start
+    and has_remembered
+    and bid.alternatives.position is :not_started
     and bid.phase is :choosing
     and bid.due == now
 }

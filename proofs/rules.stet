@@ -36,18 +36,22 @@ pub spec fn is_searching(before: Bid, bid: Bid, in_use: Set<Text>, tried: Int) -
   start = before.alternatives
   current = bid.alternatives
   is_on_course = if start.skipping is :since(first) and current.skipping is :gone_back {
-    current.attempt + 1 >= first
+    current.position is :preferred | :renamed(_) and latest_attempt(current) + 1 >= first
   } else {
     current.skipping == start.skipping
       and if tried == 0 { identical(bid, before) } else { not would_insist(before) }
   }
 
-  is_past_latest = has_moved_on(before, bid) and is_ruled_out(current, current.attempt, in_use)
+  is_in_order = if current.position is :remembered {
+    tried == 1 and start.remembered is some(names) and not are_free(names, in_use)
+  } else {
+    has_started_in_order(before, bid, in_use, is_picked: false)
+  }
+
   is_same_claim(before, bid)
     and is_on_course
     and has_missed_nothing(before, bid, in_use, is_settled: false)
-    and (tried == 0 or (tried > 0 and is_past_latest))
-    and (start.attempt >= 1 or current.attempt >= start.attempt + tried)
+    and (tried == 0 or (tried > 0 and has_moved_on(before, bid) and is_in_order))
 }
 
 // A repeat of a usable set is usable too, so it's where a search for the next usable one stops.
@@ -57,21 +61,17 @@ pub proof fn the_repeat_comes_next(
   last: [Text],
   next: NameSet?,
 ) {
-  require keeps_apart(before.preferred, last)
+  require keeps_apart(before.preferred, last) and has_taken_next(before, after, next)
   require after.preferred == before.preferred and identical(after.rename, before.rename)
-  require if next is some(set) {
-    offers(after, set.names) and keeps_apart(before.preferred, set.names)
-  }
 
-  require after.attempt > before.attempt
-  require every skipped in before.attempt + 1..after.attempt { is_unusable(after, skipped) }
-
-  claim if before.attempt >= 1 and is_about_to_repeat(before, last) and next is some(set) {
+  claim if before.position is :renamed(_)
+      and is_about_to_repeat(before, last)
+      and next is some(set) {
     are_the_same(set.names, last)
   }
 
-  if before.attempt >= 1 and is_about_to_repeat(before, last) and next is not none {
-    prove not is_unusable(before, after.attempt)
-    prove gives(before, after.attempt, last)
+  if before.position is :renamed(_) and is_about_to_repeat(before, last) and next is not none {
+    prove not is_unusable(before, latest_attempt(after))
+    prove gives(before, latest_attempt(after), last)
   }
 }
