@@ -112,7 +112,7 @@ pub fn Device.hear(edit self, message: Message, now: MonotonicTime) -> Output {
   // rest are untouched.
   claim @bids.size == before.size
   claim every i, bid in before {
-    rules.is_fair_outcome(bid, @bids[i], @id, message, old @pacer, now)
+    rules.has_heard(bid, @bids[i], @id, message, old @pacer, now)
   }
 
   // A challenge to a held set is always answered, and so is a weaker probe after a set's last. The
@@ -134,24 +134,48 @@ pub fn Device.hear(edit self, message: Message, now: MonotonicTime) -> Output {
     :roll_call => identical(@directory, old @directory)
   }
 
+  if message.sender == @id { return Output {} }
+
+  match message.kind {
+    :probe => {
+      names = NameSet(message.names)
+      @directory.withdraw(message.sender, names)
+      @meet_rival(Contender { device: message.sender, is_holder: false }, names, now)
+    }
+    :announcement => {
+      names = NameSet(message.names)
+      @directory.record(message.sender, names, @pacer.timing, now)
+      @meet_rival(Contender { device: message.sender, is_holder: true }, names, now)
+    }
+    :goodbye => {
+      @directory.withdraw(message.sender, NameSet(message.names))
+      Output {}
+    }
+    :roll_call => {
+      for edit bid in @bids { bid.announce_soon(edit @pacer, now) }
+      Output {}
+    }
+  }
+}
+
+// Has each bid react to another device that wants or holds these names.
+fn Device.meet_rival(edit self, rival: Contender, names: NameSet, now: MonotonicTime) -> Output {
+  proved require rival.device != @id
+
+  spec before = old @bids
+  spec timing = old @pacer.timing
+  spec message = rules.message_from(rival, names)
+
+  claim @id == old @id and @claims_made == old @claims_made and @bids.size == before.size
+  claim every i, bid in before {
+    rules.is_fair_outcome(bid, @bids[i], @id, message, old @pacer, now)
+  }
+
+  claim result.broadcasts == before.flat_map(bid => rules.answers(bid, @id, message, timing))
+  claim result.events == before.flat_map(bid => rules.losses(bid, @id, message))
+  claim rules.has_counted(old @pacer, @pacer, rules.conflicts(before, @id, message), now)
+
   var output = Output {}
-  if message.sender == @id { return output }
-
-  if message.kind is :roll_call {
-    for edit bid in @bids { bid.announce_soon(edit @pacer, now) }
-    return output
-  }
-
-  names = NameSet(message.names)
-  if message.kind is :announcement {
-    @directory.record(message.sender, names, @pacer.timing, now)
-  } else {
-    @directory.withdraw(message.sender, names)
-  }
-
-  if message.kind is :goodbye { return output }
-
-  rival = Contender { device: message.sender, is_holder: message.kind is :announcement }
   for done, edit bid in @bids {
     spec seen = before[..done]
 

@@ -11,6 +11,7 @@ part proofs/rules
 import unicode
 import ./alternatives { Alternatives }
 import ./bid { Bid, ClaimId, Routine }
+import ./contest { Contender }
 import ./directory { Entry, Listing }
 import ./messages { DeviceId, Kind, Message }
 import ./name_set { NameSet }
@@ -367,6 +368,29 @@ pub spec fn has_started_over(before: Bid, after: Bid, pacer: Pacer, now: Monoton
 
 // Hearing a message
 
+// Another device's roll call is answered. Any other message only affects a bid that gives way to
+// it.
+pub spec fn has_heard(
+  before: Bid,
+  after: Bid,
+  device: DeviceId,
+  heard: Message,
+  pacer: Pacer,
+  now: MonotonicTime,
+) -> Bool {
+  if heard.kind is :roll_call and heard.sender != device {
+    has_answered_roll_call(before, after, pacer.timing, now)
+  } else {
+    is_fair_outcome(before, after, device, heard, pacer, now)
+  }
+}
+
+// The message that shows a rival to want or hold a set.
+pub spec fn message_from(rival: Contender, set: NameSet) -> Message {
+  kind: Kind = if rival.is_holder { :announcement } else { :probe }
+  Message { sender: rival.device, kind, names: set.names }
+}
+
 // Whether another device wants or holds one of the bid's names.
 pub spec fn is_challenged(bid: Bid, device: DeviceId, heard: Message) -> Bool {
   heard.sender != device
@@ -383,7 +407,7 @@ pub spec fn gives_way(bid: Bid, device: DeviceId, heard: Message) -> Bool {
 }
 
 // A bid that gives way to a holder looks for other names. One that gives way to a probe starts its
-// count again after a wait, even if it hasn't sent a probe yet.
+// count again after a wait, even if it hasn't sent a probe yet. Any other is untouched.
 pub spec fn is_fair_outcome(
   before: Bid,
   after: Bid,
@@ -392,10 +416,6 @@ pub spec fn is_fair_outcome(
   pacer: Pacer,
   now: MonotonicTime,
 ) -> Bool {
-  if heard.kind is :roll_call and heard.sender != device {
-    return has_answered_roll_call(before, after, pacer.timing, now)
-  }
-
   if not gives_way(before, device, heard) { return identical(after, before) }
   if not keeps_names(before, after) { return false }
   if heard.kind is :announcement { return after.phase is :choosing and after.due == now }
