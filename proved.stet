@@ -1,4 +1,5 @@
 // Laws about several calls. This file is only here for its proofs, and users can't import it.
+// The laws are in laws/, and what several of them share is here.
 
 part laws/announcing
 part laws/events
@@ -9,10 +10,10 @@ part laws/slowing
 part laws/unique
 
 import random
-import ./alternatives { Alternatives, Rename }
+import ./alternatives { Rename }
 import ./bid { Bid, ClaimId }
 import ./contest { Contender }
-import ./directory { Directory, Entry }
+import ./directory { Entry }
 import ./messages { DeviceId, Kind, Message }
 import ./name_set { NameSet }
 import ./nameclaim { Device }
@@ -42,4 +43,8 @@ fn perform(edit device: Device, call: Call, now: MonotonicTime) -> Output {
     :release(claim_id) => device.release(claim_id)
     :rejoin => device.rejoin(now)
   }
+}
+
+fn is_gained(output: Output, names: [Text]) -> Bool {
+  output.events.any(event => event.change is :gained and event.names == names)
 }

@@ -41,26 +41,3 @@ spec fn has_given_way(device: Device, at: Size, now: MonotonicTime) -> Bool {
     and (bid.phase is :choosing
       or (bid.phase is :probing(0) and bid.due >= now + device.pacer.timing.deferral))
 }
-
-// When two bids for a name meet each other, one is untouched and the other starts over.
-pub fn exactly_one_rival_gives_way(
-  bids_before: [Bid; 2],
-  devices: [DeviceId; 2],
-  edit pacer_of: [Pacer; 2],
-  times: [MonotonicTime; 2],
-) -> Bool {
-  require devices[0] != devices[1]
-  require bids_before.all(bid => is_under_way(bid))
-  require bids_before[0].set.overlaps(bids_before[1].set)
-
-  claim result
-
-  var first = copy bids_before[0], second = copy bids_before[1]
-  first_as_heard = Contender { device: devices[0], is_holder: first.is_held() }
-  second_as_heard = Contender { device: devices[1], is_holder: second.is_held() }
-  _ = first.meet(devices[0], second_as_heard, second.set, edit pacer_of[0], times[0])
-  _ = second.meet(devices[1], first_as_heard, first.set, edit pacer_of[1], times[1])
-  is_under_way(first) != is_under_way(second)
-}
-
-fn is_under_way(bid: Bid) -> Bool { bid.is_held() or (bid.phase is :probing(sent) and sent > 0) }

@@ -2,7 +2,9 @@
 
 part of proved
 
-// Enough conflicts in a row always bring a slowdown.
+// Enough conflicts in a row always bring a slowdown. For what a whole device does, rely on
+// a_slowed_device_keeps_quiet. This adds the cases that it leaves out: a clock that goes back, and
+// a conflict while another claim is still probing.
 pub fn repeated_conflicts_slow_a_device(
   timing: Timing,
   rng: random.Rng,
