@@ -1,11 +1,7 @@
 // What a device with the id "m" remembers of the messages that it overhears.
 
 import nameclaim { Device, Kind, Timing, numbered }
-import ./helpers { at, exact, lines, listed, message, new_device, run_until }
-
-fn overhear(edit device: Device, sender: Str, kind: Kind, names: [Text], elapsed: Duration = 0s) {
-  expect lines(device.hear(message(sender, kind, names), at(elapsed))) == []
-}
+import ./helpers { at, exact, lines, listed, new_device, overhear, run_until }
 
 test "a device with no claims lists what it hears, until that expires without a tick" {
   var device = new_device()

@@ -1,4 +1,4 @@
-import nameclaim { Device, Kind, Message, Output, Timing }
+import nameclaim { Device, Kind, Message, Output, Rename, Timing, numbered }
 import random
 
 // With no jitter, a test can say exactly when each step happens.
@@ -11,8 +11,6 @@ pub fn new_device(timing: Timing = exact) -> Device { Device("m", random.new(1),
 pub fn message(sender: Str, kind: Kind, names: [Text]) -> Message {
   Message { sender, kind, names }
 }
-
-pub fn no_alternatives(_name: Str, _attempt: Int) -> Text? { none }
 
 // Returns a line for each broadcast, and then one for each event.
 pub fn lines(output: Output) -> List<Text> {
@@ -39,4 +37,46 @@ pub fn gain_from(start: Int, set: Str) -> List<Text> {
 // Returns a line for each entry in the device's directory.
 pub fn listed(device: Device, elapsed: Duration) -> List<Text> {
   device.entries(at(elapsed)).map(entry => "{entry.device} has {entry.names.join("+")}")
+}
+
+// Passes the device a message, and expects no answer and no event.
+pub fn overhear(
+  edit device: Device,
+  sender: Str,
+  kind: Kind,
+  names: [Text],
+  elapsed: Duration = 0s,
+) {
+  expect lines(device.hear(message(sender, kind, names), at(elapsed))) == []
+}
+
+// Has a holder announce a name. By default it's one that takes the name even if the device holds
+// it.
+pub fn hear_taken(edit device: Device, name: Str, elapsed: Duration = 0s, holder: Str = "z") {
+  _ = device.hear(message(holder, :announcement, [name]), at(elapsed))
+}
+
+// Claims the names at 0, and hears the first of them announced at 100 ms.
+pub fn claim_and_lose(edit device: Device, names: [Text], take rename: Rename) {
+  _ = device.claim(names, rename, at(0s))
+  expect run_until(edit device, 100ms).last() == "0 probe {names.join("+")}"
+  overhear(edit device, "z", :announcement, [names[0]], 100ms)
+}
+
+// Expects every wait to be in the range, and some to be within a tenth of each end.
+pub fn expect_spread(waits: [Duration], least: Duration, most: Duration) {
+  tenth = (most - least) / 10
+  expect waits.all(wait => least <= wait <= most)
+  expect waits.any(wait => wait < least + tenth) and waits.any(wait => wait > most - tenth)
+}
+
+// Ways to rename
+
+pub fn no_alternatives(_name: Str, _attempt: Int) -> Text? { none }
+
+pub fn unchanged(name: Str, _attempt: Int) -> Text? { name }
+
+// Numbers a name, except that these attempts give every name the same one.
+pub fn spare_between(name: Str, attempt: Int, first: Int, last: Int) -> Text? {
+  if first <= attempt <= last { "Spare" } else { numbered(name, attempt) }
 }

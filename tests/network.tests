@@ -3,7 +3,7 @@
 
 import nameclaim { ClaimId, Device, Message, Output, Timing, numbered }
 import random
-import ./helpers { at, listed }
+import ./helpers { at, listed, unchanged }
 
 // What the referee has seen of one device.
 type Node {
@@ -349,8 +349,6 @@ test "devices that remember each other's names settle, and none has to give one 
   network.expect_settled()
   expect network.losses == 0
 }
-
-fn unchanged(name: Str, _attempt: Int) -> Text? { name }
 
 // "h" claims B at once. After the pause "z" claims A and B, and insists. "a" has no claim yet.
 fn with_an_insistent_claim(seed: Int, timing: Timing, pause: Duration) -> Network {

@@ -2,7 +2,7 @@
 
 import nameclaim { Device, Event, Timing, numbered }
 import random
-import ./helpers { at, exact, lines, message, new_device, run_until }
+import ./helpers { at, exact, expect_spread, lines, message, new_device, run_until }
 
 test "a set is probed three times, and gained after one more wait" {
   var device = new_device()
@@ -60,8 +60,7 @@ test "first probes are spread over a quarter of a second, or as long as the timi
     waits.push((device.next_tick() else panic("it has a claim")) - at(0s))
   }
 
-  expect waits.all(wait => 0s <= wait <= spread)
-  expect waits.any(wait => wait < spread / 10) and waits.any(wait => wait > spread * 9 / 10)
+  expect_spread(waits, 0s, spread)
 }
 
 test "each claim keeps its own time" {

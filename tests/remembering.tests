@@ -1,17 +1,15 @@
 // A claim that's given the names it had before a restart. Its device's id is "m".
 
 import nameclaim { Device, Timing, numbered }
-import ./helpers { at, exact, gain_from, lines, message, new_device, no_alternatives, run_until }
+import ./helpers {
+  at, exact, gain_from, hear_taken, lines, message, new_device, no_alternatives, run_until,
+}
 
 // Returns a device that claimed "Kitchen" at 0.
 fn remembering(names: [Text], timing: Timing = exact) -> Device {
   var device = new_device(timing)
   _ = device.claim(["Kitchen"], numbered, at(0s), remembered: names)
   device
-}
-
-fn hear_taken(edit device: Device, name: Str, elapsed: Duration) {
-  _ = device.hear(message("z", :announcement, [name]), at(elapsed))
 }
 
 test "a claim gains its remembered name though the preferred one is free, and rejoins with it" {

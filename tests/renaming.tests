@@ -2,7 +2,9 @@
 
 import nameclaim { ClaimId, numbered }
 import unicode
-import ./helpers { at, gain_from, lines, message, new_device, no_alternatives, run_until }
+import ./helpers {
+  at, gain_from, hear_taken, lines, message, new_device, no_alternatives, run_until, unchanged,
+}
 
 test "one taken name renames the whole set, even at the last moment" {
   var device = new_device()
@@ -57,7 +59,7 @@ test "a name with stray whitespace is used as it's spelled, but numbered without
   is_taken = each(false, true)
   if is_taken {
     expect run_until(edit device, 100ms) == ["0 probe {name}"]
-    _ = device.hear(message("z", :announcement, ["Kitchen"]), at(100ms))
+    hear_taken(edit device, "Kitchen", 100ms)
     expect run_until(edit device, 850ms) == gain_from(100, "Kitchen (2)")
   } else {
     expect run_until(edit device, 750ms) == gain_from(0, name)
@@ -71,7 +73,7 @@ test "remembered names and the caller's own alternatives keep their whitespace" 
   _ = device.claim(["Kitchen "], with_spaces, at(0s), remembered: [" Den "])
   for name in [" Den ", "Kitchen ", " Kitchen  2 "] {
     expect run_until(edit device, 0s) == ["0 probe {name}"]
-    _ = device.hear(message("z", :announcement, [name]), at(0s))
+    hear_taken(edit device, name, 0s)
   }
 }
 
@@ -79,7 +81,7 @@ test "an inner space tells two names apart" {
   var device = new_device()
   _ = device.claim(["Living Room"], numbered, at(0s))
   first_probe = run_until(edit device, 100ms)
-  _ = device.hear(message("z", :announcement, ["Living  Room"]), at(100ms))
+  hear_taken(edit device, "Living  Room", 100ms)
   expect first_probe + run_until(edit device, 1s) == gain_from(0, "Living Room")
   expect device.holder_of("living room", at(1s)) == "m"
   expect device.holder_of("Living  Room", at(1s)) == "z"
@@ -167,7 +169,7 @@ test "a claim gives up on a name that another of the device's claims is only pro
   _ = device.claim(["A", "B"], numbered, at(0s))
   _ = device.claim(["A"], no_alternatives, at(0s))
   expect run_until(edit device, 100ms) == ["0 probe A+B", "0 gave_up A"]
-  _ = device.hear(message("z", :announcement, ["B"]), at(100ms))
+  hear_taken(edit device, "B", 100ms)
   expect run_until(edit device, 850ms) == gain_from(100, "A (2)+B (2)")
 }
 
@@ -193,7 +195,7 @@ test "an alternative that the device already holds is passed over" {
   first = device.claim(["Kitchen"], numbered, at(0s))
   second = device.claim(["kitchen (2)"], numbered, at(0s))
   _ = run_until(edit device, 1s)
-  _ = device.hear(message("z", :announcement, ["Kitchen"]), at(1s))
+  hear_taken(edit device, "Kitchen", 1s)
   _ = run_until(edit device, 2s)
   expect device.held_names(first) == ["Kitchen (3)"]
   expect device.held_names(second) == ["kitchen (2)"]
@@ -241,8 +243,6 @@ test "a claim takes the first set that's free, or gives up with the last" (steps
     }
   }
 }
-
-fn unchanged(name: Str, _attempt: Int) -> Text? { name }
 
 test "a claim that insists on its name waits for the device's other claim to end" {
   var device = new_device()

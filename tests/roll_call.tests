@@ -2,10 +2,12 @@
 
 import nameclaim { Device, Output, Timing, numbered }
 import random
-import ./helpers { at, exact, lines, listed, message, new_device, run_until }
+import ./helpers {
+  at, exact, expect_spread, hear_taken, lines, listed, message, new_device, overhear, run_until,
+}
 
 fn hear_roll_call(edit device: Device, elapsed: Duration, sender: Str = "z") {
-  expect lines(device.hear(message(sender, :roll_call, []), at(elapsed))) == []
+  overhear(edit device, sender, :roll_call, [], elapsed)
 }
 
 // Returns a device that gained Hall at 750 ms, and has ticked up to the given time.
@@ -68,7 +70,7 @@ test "a slowed device answers a roll call, and its probes still wait" {
 
 test "a roll call that carries names contests nothing and changes no entry" {
   var device = holding_hall(750ms)
-  _ = device.hear(message("z", :announcement, ["Attic"]), at(750ms))
+  hear_taken(edit device, "Attic", 750ms)
   _ = device.claim(["Shed"], numbered, at(750ms))
   _ = run_until(edit device, 1300ms)
   heard = message(each("a", "z"), :roll_call, ["Hall", "Shed", "Attic"])
@@ -89,6 +91,6 @@ test "each held set answers, and the answers are spread over the jitter" {
     }
   }
 
-  expect waits.size == 200 and waits.all(wait => wait >= 0s)
-  expect waits.any(wait => wait < 25ms) and waits.any(wait => wait > 225ms)
+  expect waits.size == 200
+  expect_spread(waits, 0s, 250ms)
 }

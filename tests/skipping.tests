@@ -1,26 +1,23 @@
 // A claim that uses the directory to pass over taken alternatives. Its device's id is "m".
 
 import nameclaim { Device, Rename, Timing, numbered }
-import ./helpers { at, exact, gain_from, lines, listed, message, new_device, run_until }
-
-// Each name has a holder of its own.
-fn hear_taken(edit device: Device, name: Str, elapsed: Duration = 0s) {
-  _ = device.hear(message("owner of {name}", :announcement, [name]), at(elapsed))
+import ./helpers {
+  at, claim_and_lose, exact, gain_from, hear_taken, lines, listed, message, new_device, run_until,
+  spare_between, unchanged,
 }
 
-// Returns a device that heard "Kitchen", "Kitchen (2)" and so on announced at 0.
+fn owner_of(name: Str) -> Text { "owner of {name}" }
+
+// Returns a device that heard "Kitchen", "Kitchen (2)" and so on announced at 0, each by its own
+// holder.
 fn among_kitchens(count: Int, timing: Timing = exact) -> Device {
   var device = new_device(timing)
-  hear_taken(edit device, "Kitchen")
-  for number in 2..=count { hear_taken(edit device, "Kitchen ({number})") }
-  device
-}
+  for number in 1..=count {
+    name: Text = if number == 1 { "Kitchen" } else { "Kitchen ({number})" }
+    hear_taken(edit device, name, holder: owner_of(name))
+  }
 
-// Claims the names at 0, and hears the first of them announced at 100 ms.
-fn claim_and_lose(edit device: Device, names: [Text], take rename: Rename) {
-  _ = device.claim(names, rename, at(0s))
-  expect run_until(edit device, 100ms).last() == "0 probe {names.join("+")}"
-  hear_taken(edit device, names[0], 100ms)
+  device
 }
 
 test "a new Kitchen among fifty probes for its preferred name, and then for the first free one" {
@@ -29,7 +26,7 @@ test "a new Kitchen among fifty probes for its preferred name, and then for the 
   _ = device.claim(["Kitchen"], numbered, at(0s))
   expect run_until(edit device, 50ms) == ["0 probe Kitchen"]
   if has_gap {
-    _ = device.hear(message("owner of Kitchen (7)", :goodbye, ["Kitchen (7)"]), at(50ms))
+    _ = device.hear(message(owner_of("Kitchen (7)"), :goodbye, ["Kitchen (7)"]), at(50ms))
   }
 
   hear_taken(edit device, "Kitchen", 100ms)
@@ -41,7 +38,7 @@ test "a claim counts on from where it skipped to, and skipped sets aren't confli
   var device = among_kitchens(50, Timing { ..exact, conflict_limit: 3 })
   claim_and_lose(edit device, ["Kitchen"], numbered)
   expect run_until(edit device, 200ms) == ["100 probe Kitchen (51)"]
-  _ = device.hear(message("owner of Kitchen (7)", :goodbye, ["Kitchen (7)"]), at(200ms))
+  _ = device.hear(message(owner_of("Kitchen (7)"), :goodbye, ["Kitchen (7)"]), at(200ms))
   hear_taken(edit device, "Kitchen (51)", 200ms)
   expect run_until(edit device, 950ms) == gain_from(200, "Kitchen (52)")
 }
@@ -59,20 +56,14 @@ fn numbered_from_third(name: Str, attempt: Int) -> Text? {
 
 test "an alternative that repeats the preferred name can be skipped" {
   var device = new_device()
-  _ = device.claim(["Kitchen"], numbered_from_third, at(0s))
-  expect run_until(edit device, 100ms) == ["0 probe Kitchen"]
-  _ = device.hear(message("z", :announcement, ["Kitchen"]), at(100ms))
+  claim_and_lose(edit device, ["Kitchen"], numbered_from_third)
   expect run_until(edit device, 850ms) == gain_from(100, "Kitchen (3)")
-}
-
-fn spare_from_third(name: Str, attempt: Int, last: Int) -> Text? {
-  if 3 <= attempt <= last { "Spare" } else { numbered(name, attempt) }
 }
 
 test "the look stops at the tenth unusable set in a row" {
   (last_spare, probed) = each((11, 12), (12, 2))
   var device = among_kitchens(2)
-  claim_and_lose(edit device, ["Kitchen", "Oven"], spare_from_third(_, _, last_spare))
+  claim_and_lose(edit device, ["Kitchen", "Oven"], spare_between(_, _, 3, last_spare))
   expect run_until(edit device, 100ms) == ["100 probe Kitchen ({probed})+Oven ({probed})"]
 }
 
@@ -109,13 +100,9 @@ test "going back doesn't get a claim past a slowdown" {
   expect run_until(edit device, 5950ms) == gain_from(5200, "A-2")
 }
 
-fn unchanged(name: Str, _attempt: Int) -> Text? { name }
-
 test "a claim that insists gains a listed name whose holder has gone" {
   var device = new_device()
-  _ = device.claim(["Kitchen"], unchanged, at(0s))
-  _ = run_until(edit device, 100ms)
-  _ = device.hear(message("z", :announcement, ["Kitchen"]), at(100ms))
+  claim_and_lose(edit device, ["Kitchen"], unchanged)
   expect run_until(edit device, 1s) == gain_from(100, "Kitchen")
   expect listed(device, 1s) == ["z has Kitchen"] and device.holder_of("Kitchen", at(1s)) == "m"
 }
@@ -193,10 +180,10 @@ fn going_round(name: Str, attempt: Int) -> Text? {
 test "a claim doesn't go back if its rename goes round several sets" {
   var device = new_device()
   _ = device.claim(["Kitchen"], going_round, at(0s))
-  _ = device.hear(message("z", :announcement, ["Kitchen (2)"]), at(0s))
+  hear_taken(edit device, "Kitchen (2)", 0s)
   for (start, name) in [(0ms, "Kitchen"), (100ms, "Kitchen (3)"), (200ms, "Kitchen (4)")] {
     expect run_until(edit device, start + 100ms) == ["{start.ms()} probe {name}"]
-    _ = device.hear(message("z", :announcement, [name]), at(start + 100ms))
+    hear_taken(edit device, name, start + 100ms)
   }
 
   expect run_until(edit device, 1050ms) == gain_from(300, "Kitchen (3)")
@@ -319,12 +306,12 @@ test "a claim whose every probe is disputed skips and goes back as a plain model
     if latest.is_much_later { now += 45s }
     for room in latest.freed {
       name = room_name(room)
-      _ = device.hear(message("owner of {name}", :goodbye, [name]), at(now))
+      _ = device.hear(message(owner_of(name), :goodbye, [name]), at(now))
       model.heard.swap_remove(room)
     }
 
     for room in latest.taken.filter(each => each != own) {
-      hear_taken(edit device, room_name(room), now)
+      hear_taken(edit device, room_name(room), now, owner_of(room_name(room)))
       model.heard[room] = now
     }
 
@@ -338,7 +325,7 @@ test "a claim whose every probe is disputed skips and goes back as a plain model
 
     expect step == ["probe Room {offer.0}+Room {offer.1}"]
     probed.push(offer)
-    hear_taken(edit device, room_name(offer.0), now)
+    hear_taken(edit device, room_name(offer.0), now, owner_of(room_name(offer.0)))
     model.heard[offer.0] = now
   }
 

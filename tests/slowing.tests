@@ -2,7 +2,7 @@
 
 import nameclaim { Device, Kind, Timing, numbered }
 import random
-import ./helpers { at, exact, lines, message, new_device, run_until }
+import ./helpers { at, exact, expect_spread, hear_taken, lines, message, new_device, run_until }
 
 // Answers each probe at once with an announcement, and returns the second of each.
 fn dispute_until(edit device: Device, end: Duration) -> List<Int> {
@@ -147,7 +147,7 @@ fn after_losing_barn(timing: Timing) -> Device {
   var device = new_device(timing)
   _ = device.claim(["Barn"], numbered, at(0s))
   _ = run_until(edit device, 1s)
-  _ = device.hear(message("z", :announcement, ["Barn"]), at(1s))
+  hear_taken(edit device, "Barn", 1s)
   device
 }
 
@@ -181,13 +181,12 @@ test "the longer wait allows for a rival's jitter, and has its own added" {
     var device = Device("m", random.new(seed), Timing { ..slow_channel, max_jitter: 2s })
     _ = device.claim(["Barn"], numbered, at(0s))
     _ = device.tick(at(0s))
-    _ = device.hear(message("z", :announcement, ["Barn"]), at(0s))
+    hear_taken(edit device, "Barn", 0s)
     _ = device.tick(at(0s))
     waits.push((device.next_tick() else panic("it has a claim")) - at(0s))
   }
 
-  expect waits.all(wait => 23s <= wait <= 25s)
-  expect waits.any(wait => wait < 23.2s) and waits.any(wait => wait > 24.8s)
+  expect_spread(waits, 23s, 25s)
 }
 
 test "the largest probe_count makes a slowdown endless, and doesn't overflow" {
@@ -230,6 +229,5 @@ test "devices that start over together spread their probes, whether or not they'
     waits.push((device.next_tick() else panic("it has a claim")) - at(3s) - least)
   }
 
-  expect waits.all(wait => 0s <= wait <= 250ms)
-  expect waits.any(wait => wait < 25ms) and waits.any(wait => wait > 225ms)
+  expect_spread(waits, 0s, 250ms)
 }
