@@ -22,8 +22,6 @@ None.
 16. Whatever is in the saved file, an app that follows README.md's example starts, and never takes back names that it saved for other preferred names.
 
 ## Other rules
-- Names are the same if they differ only in case, surrounding whitespace or the encoding of an accent.
-- A conflict over one name renames every name in its set, so that they go on matching.
 - A renamed or remembered set keeps its names, even if the preferred ones become free.
 - A weaker probe doesn't contest or delay a claim. A claim that has sent its last probe repeats it in answer to each one.
 - A claim that loses to a probe waits for `deferral` and tries the same names again, which isn't a conflict. Only a holder's announcement makes it rename, and each set that gives way to one is one conflict, whether it was held or only probed for.
