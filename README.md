@@ -66,6 +66,8 @@ Your program has three jobs:
 - Pass every waiting message to `hear` before you call `tick`, since silence is taken for consent.
 - Send the broadcasts promptly, and call `tick` when `next_tick` says to.
 
+demo/main.stet runs three devices through a simultaneous start and a merge. Build it with `stet build demo/main.stet -o tmp/demo`.
+
 ## Calls
 
 | Call | What it does |

@@ -1,5 +1,6 @@
-// One device's effort to get and keep one set of names. The set has a single phase, so it can't be
-// partly held.
+// One device's effort to get and keep one set of names. Users call that a claim, but here it's a
+// Bid, since Stet's own claims are all around it. The set has a single phase, so it can't be partly
+// held.
 
 import ./alternatives { Alternatives }
 import ./contest { Contender }
