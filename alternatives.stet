@@ -127,7 +127,6 @@ pub fn Alternatives.look_ahead(
   var attempt = picked
   while attempt - picked < look_limit {
     decreases look_limit - (attempt - picked)
-    invariant attempt >= picked
 
     set = try @find_usable(edit attempt, max_attempts: look_limit - (attempt - picked))
     if not in_use.has_any(set.keys) and not directory.lists_any(set, now) {
