@@ -125,10 +125,13 @@ pub fn Alternatives.look_ahead(
   if @skipping is :gone_back { return none }
 
   var attempt = picked
-  while attempt - picked < look_limit {
-    decreases look_limit - (attempt - picked)
+  for _ in 0..look_limit {
+    invariant picked <= attempt <= picked + look_limit
 
-    set = try @find_usable(edit attempt, max_attempts: look_limit - (attempt - picked))
+    attempts_left = look_limit - (attempt - picked)
+    if attempts_left == 0 { break }
+
+    set = try @find_usable(edit attempt, max_attempts: attempts_left)
     if not in_use.has_any(set.keys) and not directory.lists_any(set, now) {
       @position = :renamed(attempt)
       if @skipping is :not_yet { @skipping = :since(picked) }

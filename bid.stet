@@ -128,9 +128,12 @@ fn Bid.search(edit self, in_use: Set<Text>) -> Search {
   // resumes later. It has enough tries to get past every name in use, if no name is offered twice.
   // An alternative may well repeat the remembered names, so those get a try of their own.
   tries = in_use.size + if @alternatives.is_remembered_next() { 2 } else { 1 }
+
+  // Going back, which happens once at most, gives it all those tries again.
   var tried = 0
-  while tried < tries {
-    decreases (if @alternatives.can_go_back() { 1 } else { 0 }, tries - tried)
+  for done in 0..2 * tries {
+    invariant tried < tries
+    invariant done == tried or (@alternatives.skipping is :gone_back and done <= tries + tried)
     invariant rules.is_searching(old self, self, in_use, tried)
 
     match @advance() {
@@ -139,6 +142,8 @@ fn Bid.search(edit self, in_use: Set<Text>) -> Search {
       :went_back => tried = 0
       :ran_out => return :ran_out
     }
+
+    if tried == tries { break }
   }
 
   :paused
