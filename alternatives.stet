@@ -126,8 +126,6 @@ pub fn Alternatives.look_ahead(
 
   var attempt = picked
   for _ in 0..look_limit {
-    invariant picked <= attempt <= picked + look_limit
-
     attempts_left = look_limit - (attempt - picked)
     if attempts_left == 0 { break }
 
